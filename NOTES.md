@@ -1,0 +1,14 @@
+# Notes
+
+## Open questions about the spec
+- **May the rule differ from one step to the next?** The spec passes it to each step, so we take it that it may. A step whose rule isn't the last step's revisits every cell, and starts looking for a repeat afresh.
+- **How soon must a repeat be reported?** The spec doesn't say. Reporting it at once would take memory for every past generation, so the report may come late, within the bounds that README.md gives.
+- **Where does a mirror stand?** We put it through the centers of the outermost cells, the one place where it fits hexagons too. The other common reading, in which the outermost cell sees itself, is the `nearest` edge.
+
+## Rules that must always hold
+1. Every cell reads only the previous generation, so the order of visits never matters.
+2. Skipping quiet areas gives exactly the grid that updating everything would, whatever the neighborhood and the edge, and even after I edit cells or switch rules.
+3. The changes that a step returns are exactly the cells that changed, each once.
+4. I'm told that the grid has frozen exactly when a step changes nothing.
+5. A repeat is announced only after two whole grids compare equal, and a grid that repeats is always found out.
+6. A quiet area costs nothing: a step revisits only the cells that changed and those that read them.
