@@ -1,0 +1,56 @@
+// The shape of a grid's cells, and which of them count as a cell's neighbors.
+
+// The longest side that a grid can have, and the farthest that a cell can look. It keeps the
+// product of two coordinates inside an Int.
+pub const max_side = (1 << 31) - 1
+
+pub type Distance = Int where -max_side <= it <= max_side
+pub type Radius = Int where 0 <= it <= max_side
+
+// Cells are addressed by column x and row y in both tilings, from the top left. In a hexagonal
+// grid, the odd rows sit half a cell to the right of the even ones.
+pub type Tiling = square | hexagonal
+
+// The way from a cell to a neighbor: dx cells to the right, and then dy rows down. Among hexagons
+// "down" means down and to the right, so that an offset is the same direction from every row.
+pub data Offset { dx: Distance, dy: Distance }
+
+// A rule gets a cell's neighbors in the order of these offsets. They needn't be symmetric.
+pub data Neighborhood { tiling: Tiling, offsets: List<Offset> }
+
+// The squares within `radius` king's moves, in reading order. There are 8 at radius 1.
+pub fn Neighborhood.moore(radius: Radius = 1) -> Neighborhood {
+  Neighborhood { tiling: :square, offsets: offsets_within(radius, (_, _) => true) }
+}
+
+// The squares within `radius` straight moves, in reading order. There are 4 at radius 1.
+pub fn Neighborhood.von_neumann(radius: Radius = 1) -> Neighborhood {
+  offsets = offsets_within(radius, (dx, dy) => dx.abs() + dy.abs() <= radius)
+  Neighborhood { tiling: :square, offsets }
+}
+
+// The hexagons within `radius` moves, in reading order. There are 6 at radius 1.
+pub fn Neighborhood.hexagonal(radius: Radius = 1) -> Neighborhood {
+  offsets = offsets_within(radius, (dx, dy) => (dx + dy).abs() <= radius)
+  Neighborhood { tiling: :hexagonal, offsets }
+}
+
+fn offsets_within(radius: Radius, is_wanted: fn(Distance, Distance) -> Bool) -> List<Offset> {
+  var offsets = List<Offset>()
+  for dy in -radius..=radius {
+    for dx in -radius..=radius {
+      if (dx, dy) != (0, 0) and is_wanted(dx, dy) { offsets.push(Offset { dx, dy }) }
+    }
+  }
+
+  offsets
+}
+
+// Returns the place that an offset leads to from a cell. It may be outside the grid.
+pub fn Tiling.follow(self, x: Distance, y: Distance, offset: Offset) -> (Int, Int) {
+  to_y = y + offset.dy
+  match self {
+    :square => (x + offset.dx, to_y)
+    :hexagonal => (x + offset.dx + to_y.floor_div(2) - y.floor_div(2), to_y)
+  }
+}
