@@ -1,0 +1,58 @@
+// A grid's size and edge, which decide what a cell sees when it looks at any place.
+
+import ./neighborhoods { Neighborhood, Tiling, max_side }
+
+pub type Side = Int where 1 <= it <= max_side
+
+// What a place shows: the grid's cell at a column and a row, or a value that never changes.
+pub type Source<Cell> = cell(Int, Int) | value(Cell)
+
+// What a cell sees when it looks past the edge of the grid.
+pub type Edge<Cell> =
+  // The opposite side, as on a torus.
+  | wrap
+  // The grid reflected about its outermost cells, so that square column -1 shows column 1.
+  | mirror
+  // The closest row and column, so that column -1 shows column 0.
+  | nearest
+  | fixed(Cell)
+  // Whatever the function returns for a column and a row that are outside the grid.
+  | custom(fn(Int, Int) -> Source<Cell>)
+
+pub data Layout<Cell: Owned + Copy> {
+  width: Side,
+  height: Side,
+  neighborhood: Neighborhood,
+  edge: Edge<Cell>,
+}
+
+pub fn Layout.contains(self, x: Int, y: Int) -> Bool { 0 <= x < @width and 0 <= y < @height }
+
+// Returns what a place outside the grid shows.
+pub fn Layout.beyond_edge(self, x: Int, y: Int) -> Source<Cell> {
+  match @edge {
+    :wrap => :cell(x.floor_mod(@width), y.floor_mod(@height))
+    :mirror => {
+      row = reflect(y, @height - 1)
+      :cell(mirrored_column(@neighborhood.tiling, x, y, @width), row)
+    }
+    :nearest => :cell(x.clamp(0, @width - 1), y.clamp(0, @height - 1))
+    :fixed(value) => :value(value)
+    :custom(source_of) => source_of(x, y)
+  }
+}
+
+// Hexagons are reflected in half cells, since that's how far apart their columns of centers are.
+fn mirrored_column(tiling: Tiling, x: Int, y: Int, width: Side) -> Int {
+  match tiling {
+    :square => reflect(x, width - 1)
+    :hexagonal => reflect(2 * x + y.floor_mod(2), 2 * width - 1) / 2
+  }
+}
+
+// Bounces a coordinate between mirrors at 0 and at `last`, until it lands between them.
+fn reflect(coordinate: Int, last: Size) -> Int {
+  if last == 0 { return 0 }
+  phase = coordinate.floor_mod(2 * last)
+  if phase <= last { phase } else { 2 * last - phase }
+}
