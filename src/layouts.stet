@@ -26,10 +26,66 @@ pub data Layout<Cell: Owned + Copy> {
   edge: Edge<Cell>,
 }
 
+pub type LayoutError =
+  // Hexagons can only wrap at an even height. Otherwise two even rows would meet at the seam, and a
+  // cell there wouldn't be its neighbor's neighbor.
+  | odd_height
+  // A custom edge was asked about this column and row, and named a cell that the grid doesn't have.
+  | edge_leads_outside(Int, Int)
+
+LayoutError is Shown {
+  fn text(self) -> Text {
+    match self {
+      :odd_height => "a hexagonal grid that wraps needs an even height"
+      :edge_leads_outside(x, y) => "the edge maps ({x}, {y}) to a cell outside the grid"
+    }
+  }
+}
+
 pub fn Layout.contains(self, x: Int, y: Int) -> Bool { 0 <= x < @width and 0 <= y < @height }
 
+// Cells are numbered in reading order.
+pub fn Layout.index_of(self, x: Int, y: Int) -> Size { y * @width + x }
+
+pub fn Layout.position_of(self, index: Size) -> (Int, Int) { (index % @width, index / @width) }
+
+// Fails unless every cell can see all of its neighbors.
+pub fn Layout.check(self) fails LayoutError {
+  tiling = @neighborhood.tiling
+  if tiling is :hexagonal and @edge is :wrap and @height % 2 == 1 { fail :odd_height }
+
+  for index in 0..@width * @height {
+    (x, y) = @position_of(index)
+    for offset in @neighborhood.offsets {
+      (to_x, to_y) = tiling.follow(x, y, offset)
+      if @contains(to_x, to_y) { continue }
+      if @beyond_edge(to_x, to_y) is :cell(column, row) and not @contains(column, row) {
+        fail :edge_leads_outside(to_x, to_y)
+      }
+    }
+  }
+}
+
+// Replaces the contents of `neighbors` with what one cell sees.
+pub fn Layout.gather(self, cells: [Cell], index: Size, edit neighbors: List<Cell>) {
+  (x, y) = @position_of(index)
+  neighbors.clear()
+  for offset in @neighborhood.offsets {
+    (to_x, to_y) = @neighborhood.tiling.follow(x, y, offset)
+    neighbors.push(@seen_at(cells, to_x, to_y))
+  }
+}
+
+fn Layout.seen_at(self, cells: [Cell], x: Int, y: Int) -> Cell {
+  if @contains(x, y) { return cells[@index_of(x, y)] }
+  match @beyond_edge(x, y) {
+    :cell(column, row) => cells[@index_of(column, row)]
+    :value(value) => value
+  }
+}
+
 // Returns what a place outside the grid shows.
-pub fn Layout.beyond_edge(self, x: Int, y: Int) -> Source<Cell> {
+fn Layout.beyond_edge(self, x: Int, y: Int) -> Source<Cell> {
   match @edge {
     :wrap => :cell(x.floor_mod(@width), y.floor_mod(@height))
     :mirror => {

@@ -1,0 +1,53 @@
+import automata { Automaton, Change, Layout, Neighborhood, Offset, OutsideGrid, Source }
+import ./helpers { drawn, life, picture }
+
+test "a blinker turns, and its changes come in reading order" {
+  var world = drawn(["...", "###", "..."], :fixed(false))
+  expect world.step(life).changes == [
+    Change { x: 1, y: 0, before: false, after: true },
+    Change { x: 0, y: 1, before: true, after: false },
+    Change { x: 2, y: 1, before: true, after: false },
+    Change { x: 1, y: 2, before: false, after: true },
+  ]
+
+  expect picture(world) == [".#.", ".#.", ".#."] and world.generation == 1
+}
+
+test "a glider crosses the corner of a torus" {
+  var world = drawn(["......", "......", "......", "....#.", ".....#", "...###"], :wrap)
+  for _ in 0..4 { world.step(life) }
+  expect picture(world) == ["#...##", "......", "......", "......", ".....#", "#....."]
+}
+
+fn copy_neighbor(_cell: Text, neighbors: [Text]) -> Text { neighbors[0] }
+
+// Updating in place would smear one word along the row, in one direction or the other.
+test "a cell reads its neighbor's old state, whichever side it's on" {
+  (dx, expected) = each((-1, "c a b"), (1, "b c a"))
+  neighborhood = Neighborhood { tiling: :square, offsets: [Offset { dx, dy: 0 }] }
+  layout = Layout<Text> { width: 3, height: 1, neighborhood, edge: :wrap }
+  var world = Automaton.filled_by(layout, (x, _) => ["a", "b", "c"][x])
+  world.step(copy_neighbor)
+  expect world.cells.join(" ") == expected
+}
+
+test "a place outside the grid can't be read or set, even if the edge wraps" {
+  var world = drawn(["...", "..."], :wrap)
+  world.set(2, 1, true)
+  (x, y) = each((-1, 1), (3, 0), (0, -1), (0, 2), (Int.max_value(), Int.min_value()))
+  expect world.set(x, y, true) fails OutsideGrid { .. }
+  expect world.get(x, y) is none and world.get(2, 1) == true and picture(world) == ["...", "..#"]
+}
+
+test "hexagons can't wrap at an odd height" {
+  layout = Layout<Bool> { width: 3, height: 3, neighborhood: Neighborhood.hexagonal(), edge: :wrap }
+  expect Automaton(layout, false) fails :odd_height
+  expect Automaton(Layout { ..layout, height: 4 }, false) succeeds
+  expect Automaton(Layout { ..layout, edge: :mirror }, false) succeeds
+}
+
+fn forgets_the_bottom(x: Int, y: Int) -> Source<Bool> { :cell(x.floor_mod(2), max(y, 0)) }
+
+test "a custom edge that leads outside is refused before any step" {
+  expect drawn(["..", ".."], :custom(forgets_the_bottom)) fails :edge_leads_outside(-1, 2)
+}
