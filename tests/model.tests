@@ -1,0 +1,65 @@
+// A slow automaton that updates every cell in every step. It's written from the spec and the
+// README, and calls none of the package's code.
+import automata { Layout, Offset, Rule }
+
+pub data Model { layout: Layout<Int>, rows: List<List<Int>> }
+
+pub fn Model.cells(self) -> List<Int> { @rows.flat_map(row => row) }
+
+pub fn Model.step(edit self, take rule: Rule<Int>) {
+  @rows = List.filled_by(@layout.height, y => {
+    List.filled_by(@layout.width, x => {
+      rule(@rows[y][x], @layout.neighborhood.offsets.map(offset => @neighbor(x, y, offset)))
+    })
+  })
+}
+
+fn Model.neighbor(self, x: Int, y: Int, offset: Offset) -> Int {
+  var column = x + offset.dx, row = y
+  is_hexagonal = @layout.neighborhood.tiling is :hexagonal
+
+  // Walk a row at a time, down and to the right or up and to the left.
+  while row < y + offset.dy {
+    if is_hexagonal and is_odd(row) { column += 1 }
+    row += 1
+  }
+
+  while row > y + offset.dy {
+    if is_hexagonal and not is_odd(row) { column -= 1 }
+    row -= 1
+  }
+
+  @shown_at(column, row)
+}
+
+fn Model.shown_at(self, x: Int, y: Int) -> Int {
+  (width, height) = (@layout.width, @layout.height)
+  if 0 <= x < width and 0 <= y < height { return @rows[y][x] }
+  match @layout.edge {
+    :wrap => @rows[wrapped(y, height)][wrapped(x, width)]
+    :nearest => @rows[max(0, min(y, height - 1))][max(0, min(x, width - 1))]
+    :fixed(value) => value
+    :mirror => {
+      row = @rows[bounced(y, height - 1)]
+      match @layout.neighborhood.tiling {
+        :square => row[bounced(x, width - 1)]
+        :hexagonal => row[bounced(2 * x + Int(is_odd(y)), 2 * width - 1) / 2]
+      }
+    }
+    :custom(source_of) => match source_of(x, y) {
+      :cell(column, row) => @rows[row][column]
+      :value(value) => value
+    }
+  }
+}
+
+fn is_odd(n: Int) -> Bool { n % 2 != 0 }
+
+fn wrapped(n: Int, size: Int) -> Int {
+  if n < 0 { wrapped(n + size, size) } else if n >= size { wrapped(n - size, size) } else { n }
+}
+
+fn bounced(n: Int, last: Int) -> Int {
+  if last == 0 { return 0 }
+  if n < 0 { bounced(-n, last) } else if n > last { bounced(2 * last - n, last) } else { n }
+}
