@@ -2,8 +2,10 @@
 
 pub module
 
+import ./src/cell_sets { CellSet }
 import ./src/layouts
 import ./src/neighborhoods
+import ./src/readers { Readers }
 
 pub type Tiling = neighborhoods.Tiling
 pub type Distance = neighborhoods.Distance
@@ -17,12 +19,19 @@ pub type Layout<Cell: Owned + Copy> = layouts.Layout<Cell>
 pub type LayoutError = layouts.LayoutError
 
 // Returns a cell's next state, given its state and its neighbors' in the neighborhood's order.
+// It's a stored function and not a closure, so it's pure, and a step can tell whether it's the rule
+// that the last step had. To give one a setting, store that with it, as in `diffuse(_, _, rate)`.
 pub type Rule<Cell> = fn(Cell, [Cell]) -> Cell
 
 pub data Change<Cell> { x: Int, y: Int, before: Cell, after: Cell }
 
-// What a step did. The changes are in reading order.
-pub data Report<Cell> { changes: List<Change<Cell>> }
+// What a step did.
+pub data Report<Cell> {
+  // In reading order.
+  changes: List<Change<Cell>>,
+  // How many cells the rule was run on.
+  visited: Size,
+}
 
 pub data OutsideGrid { x: Int, y: Int }
 
@@ -36,6 +45,10 @@ pub type Automaton<Cell: Owned + Copy + Equal> {
   pub readonly cells: List<Cell>,
   // How many steps have been taken.
   pub readonly generation: Int = 0,
+  last_rule: Rule<Cell>? = none,
+  // The cells that `last_rule` might change. It would leave every other cell as it is.
+  awake: CellSet,
+  readers: Readers,
 }
 
 // Returns a grid whose cells are all the same.
@@ -49,12 +62,12 @@ pub fn Automaton.filled_by(
   cell_at: fn(Int, Int) -> Cell,
 ) -> Automaton<Cell> fails LayoutError {
   layout.check()
-  cells = List.filled_by(layout.width * layout.height, index => {
+  cells = List.filled_by(layout.cell_count(), index => {
     (x, y) = layout.position_of(index)
     cell_at(x, y)
   })
 
-  Automaton { layout, cells }
+  Automaton { awake: CellSet(cells.size), readers: Readers(layout), layout, cells }
 }
 
 // Returns none for a place outside the grid, whatever the edge shows there.
@@ -62,24 +75,38 @@ pub fn Automaton.get(self, x: Int, y: Int) -> read Cell? {
   if @layout.contains(x, y) { @cells[@layout.index_of(x, y)] } else { none }
 }
 
+// Replaces a cell between steps. Setting it to a value that's equal to its own does nothing.
 pub fn Automaton.set(edit self, x: Int, y: Int, take cell: Cell) fails OutsideGrid {
   if not @layout.contains(x, y) { fail OutsideGrid { x, y } }
-  @cells[@layout.index_of(x, y)] = cell
+  index = @layout.index_of(x, y)
+  if cell != @cells[index] { @write(index, cell) }
 }
 
-// Advances every cell by one generation, all at once.
+// Advances every cell by one generation, all at once. A cell whose next state is equal to its
+// current one keeps the current one.
 pub fn Automaton.step(edit self, take rule: Rule<Cell>) -> ignorable Report<Cell> {
+  var due = @awake.drain()
+
+  // An area that was quiet under one rule needn't be under another.
+  if @last_rule != rule { due = List.filled_by(@cells.size, index => index) }
+
   // Nothing is written until every cell has been read.
-  changes = @changes_under(rule)
-  for change in changes { @cells[@layout.index_of(change.x, change.y)] = change.after }
+  changes = @changes_among(due, rule)
+  for change in changes { @write(@layout.index_of(change.x, change.y), change.after) }
+  @last_rule = rule
   @generation += 1
-  Report { changes }
+  Report { changes, visited: due.size }
 }
 
-fn Automaton.changes_under(self, rule: fn(Cell, [Cell]) -> Cell) -> List<Change<Cell>> {
+fn Automaton.changes_among(
+  self,
+  due: [Size],
+  rule: fn(Cell, [Cell]) -> Cell,
+) -> List<Change<Cell>> {
   var changes = List<Change<Cell>>(), neighbors = List<Cell>()
-  for index, before in @cells {
+  for index in due {
     @layout.gather(@cells, index, edit neighbors)
+    before = @cells[index]
     after = rule(before, neighbors)
     if after != before {
       (x, y) = @layout.position_of(index)
@@ -88,4 +115,9 @@ fn Automaton.changes_under(self, rule: fn(Cell, [Cell]) -> Cell) -> List<Change<
   }
 
   changes
+}
+
+fn Automaton.write(edit self, index: Size, take cell: Cell) {
+  @cells[index] = cell
+  @readers.wake(@layout, index, edit @awake)
 }

@@ -42,6 +42,8 @@ LayoutError is Shown {
   }
 }
 
+pub fn Layout.cell_count(self) -> Size { @width * @height }
+
 pub fn Layout.contains(self, x: Int, y: Int) -> Bool { 0 <= x < @width and 0 <= y < @height }
 
 // Cells are numbered in reading order.
@@ -54,7 +56,7 @@ pub fn Layout.check(self) fails LayoutError {
   tiling = @neighborhood.tiling
   if tiling is :hexagonal and @edge is :wrap and @height % 2 == 1 { fail :odd_height }
 
-  for index in 0..@width * @height {
+  for index in 0..@cell_count() {
     (x, y) = @position_of(index)
     for offset in @neighborhood.offsets {
       (to_x, to_y) = tiling.follow(x, y, offset)
@@ -85,7 +87,7 @@ fn Layout.seen_at(self, cells: [Cell], x: Int, y: Int) -> Cell {
 }
 
 // Returns what a place outside the grid shows.
-fn Layout.beyond_edge(self, x: Int, y: Int) -> Source<Cell> {
+pub fn Layout.beyond_edge(self, x: Int, y: Int) -> Source<Cell> {
   match @edge {
     :wrap => :cell(x.floor_mod(@width), y.floor_mod(@height))
     :mirror => {

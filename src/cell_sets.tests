@@ -1,0 +1,8 @@
+test "draining gives each member once and in order, and leaves none behind" (added: List<u8>) {
+  var set = CellSet.new(256)
+  for _ in 0..2 {
+    for index in added { set.add(index) }
+    expect set.drain() == Set.of(added.map(Size)).keys().sorted()
+    expect set.drain().is_empty()
+  }
+}
