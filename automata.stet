@@ -6,6 +6,7 @@ import ./src/cell_sets { CellSet }
 import ./src/layouts
 import ./src/neighborhoods
 import ./src/readers { Readers }
+import ./src/repeats { RepeatFinder }
 
 pub type Tiling = neighborhoods.Tiling
 pub type Distance = neighborhoods.Distance
@@ -25,12 +26,22 @@ pub type Rule<Cell> = fn(Cell, [Cell]) -> Cell
 
 pub data Change<Cell> { x: Int, y: Int, before: Cell, after: Cell }
 
+// Where the grid is heading, if it's left to the same rule with no edits.
+pub type Status =
+  // The step changed something, and no repeat has been found so far.
+  | changing
+  // The step changed nothing.
+  | frozen
+  // The grid goes through a cycle of this many generations, which is at least 2.
+  | repeating(Int)
+
 // What a step did.
 pub data Report<Cell> {
   // In reading order.
   changes: List<Change<Cell>>,
   // How many cells the rule was run on.
   visited: Size,
+  status: Status,
 }
 
 pub data OutsideGrid { x: Int, y: Int }
@@ -49,6 +60,7 @@ pub type Automaton<Cell: Owned + Copy + Equal> {
   // The cells that `last_rule` might change. It would leave every other cell as it is.
   awake: CellSet,
   readers: Readers,
+  repeats: RepeatFinder<Cell>,
 }
 
 // Returns a grid whose cells are all the same.
@@ -67,7 +79,13 @@ pub fn Automaton.filled_by(
     cell_at(x, y)
   })
 
-  Automaton { awake: CellSet(cells.size), readers: Readers(layout), layout, cells }
+  Automaton {
+    awake: CellSet(cells.size),
+    readers: Readers(layout),
+    repeats: RepeatFinder(cells),
+    layout,
+    cells,
+  }
 }
 
 // Returns none for a place outside the grid, whatever the edge shows there.
@@ -79,7 +97,9 @@ pub fn Automaton.get(self, x: Int, y: Int) -> read Cell? {
 pub fn Automaton.set(edit self, x: Int, y: Int, take cell: Cell) fails OutsideGrid {
   if not @layout.contains(x, y) { fail OutsideGrid { x, y } }
   index = @layout.index_of(x, y)
-  if cell != @cells[index] { @write(index, cell) }
+  if cell == @cells[index] { return }
+  @write(index, cell)
+  @repeats.restart(@cells)
 }
 
 // Advances every cell by one generation, all at once. A cell whose next state is equal to its
@@ -88,14 +108,28 @@ pub fn Automaton.step(edit self, take rule: Rule<Cell>) -> ignorable Report<Cell
   var due = @awake.drain()
 
   // An area that was quiet under one rule needn't be under another.
-  if @last_rule != rule { due = List.filled_by(@cells.size, index => index) }
+  if @last_rule != rule {
+    due = List.filled_by(@cells.size, index => index)
+    @repeats.restart(@cells)
+  }
 
   // Nothing is written until every cell has been read.
   changes = @changes_among(due, rule)
   for change in changes { @write(@layout.index_of(change.x, change.y), change.after) }
   @last_rule = rule
   @generation += 1
-  Report { changes, visited: due.size }
+  @repeats.note_step(@cells)
+  Report { status: status_of(changes.size, @repeats.period), changes, visited: due.size }
+}
+
+fn status_of(change_count: Size, period: Int?) -> Status {
+  if change_count == 0 {
+    :frozen
+  } else if period is some(steps) {
+    :repeating(steps)
+  } else {
+    :changing
+  }
 }
 
 fn Automaton.changes_among(
@@ -118,6 +152,7 @@ fn Automaton.changes_among(
 }
 
 fn Automaton.write(edit self, index: Size, take cell: Cell) {
+  @repeats.note_write(index, cell)
   @cells[index] = cell
   @readers.wake(@layout, index, edit @awake)
 }

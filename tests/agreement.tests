@@ -1,5 +1,7 @@
 // Runs the package beside the model, through random layouts, rules and edits.
-import automata { Automaton, Change, Edge, Layout, Neighborhood, Offset, Rule, Source, Tiling }
+import automata {
+  Automaton, Change, Edge, Layout, Neighborhood, Offset, Rule, Source, Status, Tiling,
+}
 import random
 import ./model { Model }
 
@@ -77,21 +79,60 @@ fn random_model(edit rng: random.Rng) -> Model {
   Model { layout, rows }
 }
 
-test "every step gives the model's grid and changes, through edits and new rules" {
-  var rng = random.new(each(0..600))
-  var model = random_model(edit rng), rule = random_rule(edit rng)
+// Keeps every grid since the last edit or new rule, and so sees a repeat the moment it happens.
+type History { first_seen: Map<List<Int>, Int>, steps: Int = 0, first_repeat: Repeat? = none }
+
+type Repeat { step: Int, period: Int }
+
+fn History.new(model: Model) -> History {
+  History { first_seen: Map.of_pairs([(model.cells(), 0)]) }
+}
+
+fn History.add(edit self, model: Model) {
+  @steps += 1
+  period = @steps - @first_seen.get_or_insert(model.cells(), @steps)
+  if period > 0 and @first_repeat is none { @first_repeat = Repeat { step: @steps, period } }
+}
+
+fn History.allows(self, status: Status) -> Bool {
+  Repeat { step, period } = @first_repeat else return status == :changing
+  if period == 1 { return status == :frozen }
+  deadline = if period <= 32 { step + 31 } else { 3 * step }
+  status == :repeating(period) or (status == :changing and @steps < deadline)
+}
+
+// Before each step, there's a new rule with a chance of 1 in `calm`, and likewise some edits.
+fn run_beside_model(seed: Int, steps: Int, calm: Int) {
+  var rng = random.new(seed)
+  var model = random_model(edit rng), rule = random_rule(edit rng), history = History(model)
   var world = Automaton.filled_by(model.layout, (x, y) => model.rows[y][x])
-  for _ in 0..40 {
-    if rng.below(12) == 0 { rule = random_rule(edit rng) }
-    while rng.below(5) == 0 {
-      (x, y) = (rng.below(model.layout.width), rng.below(model.layout.height))
-      model.rows[y][x] = rng.below(4)
-      world.set(x, y, model.rows[y][x])
+  for _ in 0..steps {
+    if rng.below(calm) == 0 {
+      next_rule = random_rule(edit rng)
+      if next_rule != rule { history = History(model) }
+      rule = next_rule
+    }
+
+    edit_count = if rng.below(calm) == 0 { 1 + rng.below(3) } else { 0 }
+    for _ in 0..edit_count {
+      (x, y, cell) = (rng.below(model.layout.width), rng.below(model.layout.height), rng.below(4))
+      world.set(x, y, cell)
+      if replace(edit model.rows[y][x], cell) != cell { history = History(model) }
     }
 
     before = copy model
     model.step(rule)
-    expect world.step(rule).changes == differences(before, model)
-    expect world.cells == model.cells()
+    history.add(model)
+    report = world.step(rule)
+    expect world.cells == model.cells() and report.changes == differences(before, model)
+    expect history.allows(report.status)
   }
+}
+
+test "every step agrees with the model, through edits and new rules" {
+  run_beside_model(each(0..600), steps: 40, calm: 5)
+}
+
+test "long runs that are seldom disturbed agree with the model" {
+  run_beside_model(each(1000..1150), steps: 400, calm: 500)
 }

@@ -1,0 +1,80 @@
+import automata { Automaton, Layout, Neighborhood, Rule, Status }
+import ./helpers { drawn, life }
+
+// Steps until something is reported, and returns that with the generation that it came in.
+fn settle<Cell: Owned + Copy + Equal>(
+  edit world: Automaton<Cell>,
+  take rule: Rule<Cell>,
+) -> (Status, Int) {
+  loop {
+    status = world.step(rule).status
+    if status is not :changing { return (status, world.generation) }
+  }
+}
+
+test "a grid is frozen from the first step that changes nothing" {
+  var world = drawn(["##.", "#..", "..."], :fixed(false))
+  expect settle(edit world, life) == (:frozen, 2)
+  expect world.step(life).status == :frozen
+}
+
+test "a repeat goes on being reported" {
+  var world = drawn(["...", "###", "..."], :fixed(false))
+  expect settle(edit world, life) == (:repeating(2), 2)
+  for _ in 0..100 { expect world.step(life).status == :repeating(2) }
+}
+
+test "a glider repeats only when it's back where it began" {
+  blank = ".........."
+  var world =
+    drawn([".#........", "..#.......", "###......."].list() + List.filled(7, blank), :wrap)
+  expect settle(edit world, life) == (:repeating(40), 40)
+}
+
+test "a grid that an edit puts back isn't repeating" {
+  var world = drawn(["#.", ".."], :fixed(false))
+  for _ in 0..5 {
+    expect world.step(life).status == :changing
+    world.set(0, 0, true)
+  }
+}
+
+fn add(cell: Int, _neighbors: [Int], amount: Int) -> Int { cell + amount }
+
+fn counter() -> Automaton<Int> {
+  Automaton(Layout { width: 1, height: 1, neighborhood: Neighborhood.moore(0), edge: :wrap }, 0)
+}
+
+test "a grid that another rule puts back isn't repeating" {
+  var world = counter()
+  for amount in [1, -1, 1, -1, -1] { expect world.step(add(_, _, amount)).status == :changing }
+}
+
+// Counts up to `start`, and then goes around a cycle of `period` states.
+fn count(cell: Int, _neighbors: [Int], start: Int, period: Int) -> Int {
+  if cell + 1 == start + period { start } else { cell + 1 }
+}
+
+test "a cycle is found in time with its exact period, wherever it starts" {
+  start = each(0, 1, 31, 32, 33, 64, 65, 192, 193, 1000)
+  period = each(2, 3, 31, 32, 33, 64, 65, 128, 129, 1025)
+  var world = counter()
+  (status, generation) = settle(edit world, count(_, _, start, period))
+  first_repeat = start + period
+  expect status == :repeating(period)
+  expect first_repeat
+    <= generation
+    <= if period <= 32 { first_repeat + 31 } else { 3 * first_repeat }
+}
+
+fn keep(cell: F64, _neighbors: [F64]) -> F64 { cell }
+
+test "a grid with a NaN never equals an earlier one, and can once the NaN is gone" {
+  layout = Layout<F64> { width: 2, height: 1, neighborhood: Neighborhood.moore(), edge: :wrap }
+  var world = Automaton(layout, 0.0 / 0.0)
+  for _ in 0..100 { expect world.step(keep).status == :changing }
+  for x in 0..2 { world.set(x, 0, F64(x)) }
+  expect settle(edit world, subtract_from(_, _, 1.0)) == (:repeating(2), 102)
+}
+
+fn subtract_from(cell: F64, _neighbors: [F64], total: F64) -> F64 { total - cell }
