@@ -5,8 +5,8 @@ pub module
 import ./src/cell_sets { CellSet }
 import ./src/layouts
 import ./src/neighborhoods
-import ./src/readers { Readers }
 import ./src/repeats { RepeatFinder }
+import ./src/wirings { Wiring }
 
 pub type Tiling = neighborhoods.Tiling
 pub type Distance = neighborhoods.Distance
@@ -51,7 +51,7 @@ OutsideGrid is Shown {
 }
 
 pub type Automaton<Cell: Owned + Copy + Equal> {
-  pub readonly layout: Layout<Cell>,
+  wiring: Wiring<Cell>,
   // The whole grid, in reading order.
   pub readonly cells: List<Cell>,
   // How many steps have been taken.
@@ -59,7 +59,6 @@ pub type Automaton<Cell: Owned + Copy + Equal> {
   last_rule: Rule<Cell>? = none,
   // The cells that `last_rule` might change. It would leave every other cell as it is.
   awake: CellSet,
-  readers: Readers,
   repeats: RepeatFinder<Cell>,
 }
 
@@ -73,30 +72,26 @@ pub fn Automaton.filled_by(
   take layout: Layout<Cell>,
   cell_at: fn(Int, Int) -> Cell,
 ) -> Automaton<Cell> fails LayoutError {
-  layout.check()
+  wiring = Wiring(layout)
   cells = List.filled_by(layout.cell_count(), index => {
     (x, y) = layout.position_of(index)
     cell_at(x, y)
   })
 
-  Automaton {
-    awake: CellSet(cells.size),
-    readers: Readers(layout),
-    repeats: RepeatFinder(cells),
-    layout,
-    cells,
-  }
+  Automaton { awake: CellSet(cells.size), repeats: RepeatFinder(cells), wiring, cells }
 }
+
+pub fn Automaton.layout(self) -> read Layout<Cell> { @wiring.layout }
 
 // Returns none for a place outside the grid, whatever the edge shows there.
 pub fn Automaton.get(self, x: Int, y: Int) -> read Cell? {
-  if @layout.contains(x, y) { @cells[@layout.index_of(x, y)] } else { none }
+  if @layout().contains(x, y) { @cells[@layout().index_of(x, y)] } else { none }
 }
 
 // Replaces a cell between steps. Setting it to a value that's equal to its own does nothing.
 pub fn Automaton.set(edit self, x: Int, y: Int, take cell: Cell) fails OutsideGrid {
-  if not @layout.contains(x, y) { fail OutsideGrid { x, y } }
-  index = @layout.index_of(x, y)
+  if not @layout().contains(x, y) { fail OutsideGrid { x, y } }
+  index = @layout().index_of(x, y)
   if cell == @cells[index] { return }
   @write(index, cell)
   @repeats.restart(@cells)
@@ -115,7 +110,7 @@ pub fn Automaton.step(edit self, take rule: Rule<Cell>) -> ignorable Report<Cell
 
   // Nothing is written until every cell has been read.
   changes = @changes_among(due, rule)
-  for change in changes { @write(@layout.index_of(change.x, change.y), change.after) }
+  for change in changes { @write(@layout().index_of(change.x, change.y), change.after) }
   @last_rule = rule
   @generation += 1
   @repeats.note_step(@cells)
@@ -139,11 +134,11 @@ fn Automaton.changes_among(
 ) -> List<Change<Cell>> {
   var changes = List<Change<Cell>>(), neighbors = List<Cell>()
   for index in due {
-    @layout.gather(@cells, index, edit neighbors)
+    @wiring.gather(@cells, index, edit neighbors)
     before = @cells[index]
     after = rule(before, neighbors)
     if after != before {
-      (x, y) = @layout.position_of(index)
+      (x, y) = @layout().position_of(index)
       changes.push(Change { x, y, before, after })
     }
   }
@@ -154,5 +149,5 @@ fn Automaton.changes_among(
 fn Automaton.write(edit self, index: Size, take cell: Cell) {
   @repeats.note_write(index, cell)
   @cells[index] = cell
-  @readers.wake(@layout, index, edit @awake)
+  @wiring.wake(index, edit @awake)
 }

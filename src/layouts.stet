@@ -51,34 +51,12 @@ pub fn Layout.index_of(self, x: Int, y: Int) -> Size { y * @width + x }
 
 pub fn Layout.position_of(self, index: Size) -> (Int, Int) { (index % @width, index / @width) }
 
-// Fails unless every cell can see all of its neighbors.
-pub fn Layout.check(self) fails LayoutError {
-  tiling = @neighborhood.tiling
-  if tiling is :hexagonal and @edge is :wrap and @height % 2 == 1 { fail :odd_height }
-
-  for index in 0..@cell_count() {
-    (x, y) = @position_of(index)
-    for offset in @neighborhood.offsets {
-      (to_x, to_y) = tiling.follow(x, y, offset)
-      if @contains(to_x, to_y) { continue }
-      if @beyond_edge(to_x, to_y) is :cell(column, row) and not @contains(column, row) {
-        fail :edge_leads_outside(to_x, to_y)
-      }
-    }
-  }
+pub fn Layout.has_uneven_seam(self) -> Bool {
+  @neighborhood.tiling is :hexagonal and @edge is :wrap and @height % 2 == 1
 }
 
-// Replaces the contents of `neighbors` with what one cell sees.
-pub fn Layout.gather(self, cells: [Cell], index: Size, edit neighbors: List<Cell>) {
-  (x, y) = @position_of(index)
-  neighbors.clear()
-  for offset in @neighborhood.offsets {
-    (to_x, to_y) = @neighborhood.tiling.follow(x, y, offset)
-    neighbors.push(@seen_at(cells, to_x, to_y))
-  }
-}
-
-fn Layout.seen_at(self, cells: [Cell], x: Int, y: Int) -> Cell {
+// Returns what a cell sees when it looks at a place, inside the grid or out.
+pub fn Layout.seen_at(self, cells: [Cell], x: Int, y: Int) -> Cell {
   if @contains(x, y) { return cells[@index_of(x, y)] }
   match @beyond_edge(x, y) {
     :cell(column, row) => cells[@index_of(column, row)]

@@ -15,6 +15,8 @@ pub type Tiling = square | hexagonal
 // "down" means down and to the right, so that an offset is the same direction from every row.
 pub data Offset { dx: Distance, dy: Distance }
 
+pub fn Offset.reversed(self) -> Offset { Offset { dx: -@dx, dy: -@dy } }
+
 // A rule gets a cell's neighbors in the order of these offsets. They needn't be symmetric.
 pub data Neighborhood { tiling: Tiling, offsets: List<Offset> }
 

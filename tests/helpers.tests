@@ -18,7 +18,7 @@ pub fn drawn(rows: [Str], take edge: Edge<Bool>) -> Automaton<Bool> {
 }
 
 pub fn picture(world: Automaton<Bool>) -> List<Text> {
-  world.cells.chunks(world.layout.width).map(row => {
+  world.cells.chunks(world.layout().width).map(row => {
     row.map(is_alive => if is_alive { "#" } else { "." }).join("")
   })
 }

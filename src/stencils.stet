@@ -1,0 +1,47 @@
+// A shortcut for the cells that are far enough from the edge for all of their offsets to stay in
+// the grid. From such a cell, following an offset is just adding a stride to its index.
+
+import ./layouts { Layout }
+import ./neighborhoods { Offset }
+
+pub type Stencil {
+  // The shortcut is for the columns in left..right, and the rows in top..bottom.
+  left: Int,
+  right: Int,
+  top: Int,
+  bottom: Int,
+  // These differ only among hexagons.
+  even_row_strides: List<Int>,
+  odd_row_strides: List<Int>,
+}
+
+pub fn Stencil.new<Cell: Owned + Copy>(layout: Layout<Cell>, offsets: [Offset]) -> Stencil {
+  var stencil = Stencil {
+    left: 0,
+    right: layout.width,
+    top: 0,
+    bottom: layout.height,
+    even_row_strides: [],
+    odd_row_strides: [],
+  }
+
+  for offset in offsets {
+    (even_dx, _) = layout.neighborhood.tiling.follow(0, 0, offset)
+    (odd_dx, _) = layout.neighborhood.tiling.follow(0, 1, offset)
+    stencil.left = max(stencil.left, -min(even_dx, odd_dx))
+    stencil.right = min(stencil.right, layout.width - max(even_dx, odd_dx))
+    stencil.top = max(stencil.top, -offset.dy)
+    stencil.bottom = min(stencil.bottom, layout.height - offset.dy)
+    stencil.even_row_strides.push(offset.dy * layout.width + even_dx)
+    stencil.odd_row_strides.push(offset.dy * layout.width + odd_dx)
+  }
+
+  stencil
+}
+
+pub fn Stencil.covers(self, x: Int, y: Int) -> Bool { @left <= x < @right and @top <= y < @bottom }
+
+// Returns a stride for each offset, which is right for the cells of row y that the stencil covers.
+pub fn Stencil.strides(self, y: Int) -> [Int] {
+  if y % 2 == 0 { @even_row_strides } else { @odd_row_strides }
+}
