@@ -12,8 +12,8 @@ fn scrambled(x: Int, y: Int, width: Int, height: Int) -> Source<Int> {
 }
 
 fn random_layout(edit rng: random.Rng) -> Layout<Int> {
-  width = 1 + rng.below(8)
-  var height = 1 + rng.below(8)
+  width = 1 + rng.below(13)
+  var height = 1 + rng.below(13)
   tiling = Tiling.all[rng.below(2)]
   edge: Edge<Int> = match rng.below(5) {
     0 => :wrap
