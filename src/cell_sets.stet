@@ -3,29 +3,124 @@
 
 // Each word has a bit for each of 64 cells. `used_words` lists the words that aren't 0.
 pub type CellSet { words: List<u64>, used_words: List<Size> }
+  claim every at in 0..@words.size { @words[at] == 0 or @used_words.has(at) }
+
+pub spec fn CellSet.has(self, index: Int) -> Bool {
+  opaque
+
+  is_set(@words, index)
+}
+
+spec fn is_set(words: [u64], index: Int) -> Bool {
+  0 <= index < words.size * 64 and has_bit(words[index / 64], index % 64)
+}
+
+pub spec fn is_ascending(indexes: [Size]) -> Bool {
+  every j in 0..indexes.size {
+    every i in 0..j { indexes[i] < indexes[j] }
+  }
+}
 
 pub fn CellSet.new(cell_count: Size) -> CellSet {
+  claim every index: Int { not result.has(index) }
+
   CellSet { words: List.filled(cell_count.ceil_div(64), u64(0)), used_words: [] }
 }
 
 pub fn CellSet.add(edit self, index: Size) {
+  claim every other: Int { @has(other) == (other == index or (old self).has(other)) }
+
   at = index / 64
   if @words[at] == 0 { @used_words.push(at) }
+  proof set_bit_if(@words[at], index % 64, true)
   @words[at] |= u64(1) << (index % 64)
 }
 
 // Empties the set, and returns what it held in ascending order.
 pub fn CellSet.drain(edit self) -> List<Size> {
+  claim every index: Int { not @has(index) }
+  claim every index in result { (old self).has(index) }
+  claim every index: Size {
+    if (old self).has(index) { result.has(index) }
+  }
+
+  claim is_ascending(result)
+
   var members = List<Size>()
   @used_words.sort_by_int(at => at)
-  for at in @used_words {
-    var word = replace(edit @words[at], 0)
-    while word != 0 {
-      members.push(at * 64 + word.trailing_zeros())
-      word &= word - 1
+  spec full = @words
+  for done, at in @used_words {
+    invariant @words.size == full.size
+    invariant every other in 0..full.size {
+      @words[other] == if @used_words[..done].has(other) { 0 } else { full[other] }
     }
+
+    invariant every index in members { is_set(full, index) and @used_words[..done].has(index / 64) }
+    invariant every index: Size {
+      if is_set(full, index) and @used_words[..done].has(index / 64) { members.has(index) }
+    }
+
+    invariant is_ascending(members)
+
+    push_members(replace(edit @words[at], 0), at, edit members)
   }
 
   @used_words.clear()
   members
+}
+
+fn push_members(word: u64, at: Size, edit members: List<Size>) {
+  claim every index in members {
+    (old members).has(index) or (index / 64 == at and has_bit(word, index % 64))
+  }
+
+  claim every index in old members { members.has(index) }
+  claim every index: Size {
+    if index / 64 == at and has_bit(word, index % 64) { members.has(index) }
+  }
+
+  claim if is_ascending(old members)
+      and (word == 0 or every index in old members { index < at * 64 }) {
+    is_ascending(members)
+  }
+
+  var rest = word
+  spec var next = 0
+  while rest != 0 {
+    invariant 0 <= next <= 64
+    invariant every bit in 0..64 { has_bit(rest, bit) == (bit >= next and has_bit(word, bit)) }
+    invariant word != 0 or rest == 0
+    invariant every index in members {
+      (old members).has(index) or (index / 64 == at and has_bit(word, index % 64))
+    }
+
+    invariant every index in old members { members.has(index) }
+    invariant every index: Size {
+      if index / 64 == at and index % 64 < next and has_bit(word, index % 64) { members.has(index) }
+    }
+
+    invariant if is_ascending(old members)
+        and (word == 0 or every index in old members { index < at * 64 }) {
+      is_ascending(members) and (word == 0 or every index in members { index < at * 64 + next })
+    }
+
+    decreases rest
+
+    proof lowest_bit(rest)
+    members.push(at * 64 + rest.trailing_zeros())
+    spec next = rest.trailing_zeros() + 1
+    rest &= rest - 1
+  }
+}
+
+proof fn lowest_bit(word: u64) {
+  require word != 0
+  claim has_bit(word, word.trailing_zeros()) by bits
+  claim every bit in 0..64 {
+    if bit < word.trailing_zeros() { not has_bit(word, bit) }
+  } by bits
+
+  claim every bit in 0..64 {
+    has_bit(word & (word - 1), bit) == (bit > word.trailing_zeros() and has_bit(word, bit))
+  } by bits
 }

@@ -1,6 +1,6 @@
 // A grid's size and edge, which decide what a cell sees when it looks at any place.
 
-import ./neighborhoods { Neighborhood, Tiling, max_side }
+import ./neighborhoods { Neighborhood, Offset, Tiling, max_side }
 
 pub type Side = Int where 1 <= it <= max_side
 
@@ -91,4 +91,48 @@ fn reflect(coordinate: Int, last: Size) -> Int {
   if last == 0 { return 0 }
   phase = coordinate.floor_mod(2 * last)
   if phase <= last { phase } else { 2 * last - phase }
+}
+
+// The definitions below say, for the proofs, what it is for one cell to read another.
+
+// The place that a cell looks at by an offset.
+pub spec fn Layout.target(self, reader: Int, offset: Offset) -> (Int, Int) {
+  require 0 <= reader < @width * @height
+
+  @neighborhood.tiling.follow(reader % @width, reader / @width, offset)
+}
+
+pub spec fn Layout.source(self, reader: Int, offset: Offset) -> Source<Cell> {
+  require 0 <= reader < @width * @height
+
+  (x, y) = @target(reader, offset)
+  if @contains(x, y) { :cell(x, y) } else { @beyond_edge(x, y) }
+}
+
+pub spec fn Layout.reads_by(self, reader: Int, offset: Offset, index: Int) -> Bool {
+  require 0 <= reader < @width * @height
+
+  @source(reader, offset) is :cell(x, y) and index == y * @width + x
+}
+
+pub spec fn Layout.reads(self, reader: Int, index: Int) -> Bool {
+  require 0 <= reader < @width * @height
+
+  any offset in @neighborhood.offsets { @reads_by(reader, offset, index) }
+}
+
+pub spec fn Layout.neighbor(self, cells: [Cell], reader: Int, offset: Offset) -> Cell {
+  require 0 <= reader < cells.size == @width * @height
+
+  match @source(reader, offset) {
+    // The fallback is for layouts that are refused, since a definition has to cover those too.
+    :cell(x, y) => cells.get(y * @width + x) else cells[reader]
+    :value(value) => value
+  }
+}
+
+pub spec fn Layout.neighbors(self, cells: [Cell], reader: Int) -> [Cell] {
+  require 0 <= reader < cells.size == @width * @height
+
+  @neighborhood.offsets.map(offset => @neighbor(cells, reader, offset))
 }

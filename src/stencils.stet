@@ -16,6 +16,8 @@ pub type Stencil {
 }
 
 pub fn Stencil.new<Cell: Owned + Copy>(layout: Layout<Cell>, offsets: [Offset]) -> Stencil {
+  claim result.fits(layout, offsets)
+
   var stencil = Stencil {
     left: 0,
     right: layout.width,
@@ -25,7 +27,9 @@ pub fn Stencil.new<Cell: Owned + Copy>(layout: Layout<Cell>, offsets: [Offset]) 
     odd_row_strides: [],
   }
 
-  for offset in offsets {
+  for done, offset in offsets {
+    invariant stencil.fits(layout, offsets[..done])
+
     (even_dx, _) = layout.neighborhood.tiling.follow(0, 0, offset)
     (odd_dx, _) = layout.neighborhood.tiling.follow(0, 1, offset)
     stencil.left = max(stencil.left, -min(even_dx, odd_dx))
@@ -44,4 +48,43 @@ pub fn Stencil.covers(self, x: Int, y: Int) -> Bool { @left <= x < @right and @t
 // Returns a stride for each offset, which is right for the cells of row y that the stencil covers.
 pub fn Stencil.strides(self, y: Int) -> [Int] {
   if y % 2 == 0 { @even_row_strides } else { @odd_row_strides }
+}
+
+// The shortcut leads where the offset does, and that's inside the grid.
+pub proof fn Stencil.stride_is_right<Cell: Owned + Copy>(
+  self,
+  layout: Layout<Cell>,
+  offsets: [Offset],
+  index: Size,
+  at: Size,
+) {
+  require @fits(layout, offsets), index < layout.cell_count(), at < offsets.size
+
+  spec (x, y) = (index % layout.width, index / layout.width)
+
+  require @covers(x, y)
+
+  to_x = layout.target(index, offsets[at]).0
+  to_y = layout.target(index, offsets[at]).1
+  claim @strides(y).size == offsets.size
+  claim layout.contains(to_x, to_y) and index + @strides(y)[at] == to_y * layout.width + to_x
+}
+
+pub spec fn Stencil.fits<Cell: Owned + Copy>(
+  self,
+  layout: Layout<Cell>,
+  offsets: [Offset],
+) -> Bool {
+  @even_row_strides.size == offsets.size
+    and @odd_row_strides.size == offsets.size
+    and every at, offset in offsets {
+      even_dx = layout.neighborhood.tiling.follow(0, 0, offset).0
+      odd_dx = layout.neighborhood.tiling.follow(0, 1, offset).0
+      @left + min(even_dx, odd_dx) >= 0
+        and @right + max(even_dx, odd_dx) <= layout.width
+        and @top + offset.dy >= 0
+        and @bottom + offset.dy <= layout.height
+        and @even_row_strides[at] == offset.dy * layout.width + even_dx
+        and @odd_row_strides[at] == offset.dy * layout.width + odd_dx
+    }
 }

@@ -4,6 +4,7 @@
 
 import ./cell_sets { CellSet }
 import ./layouts { Layout, LayoutError }
+import ./neighborhoods { Offset }
 import ./stencils { Stencil }
 
 pub type Wiring<Cell: Owned + Copy> {
@@ -14,9 +15,34 @@ pub type Wiring<Cell: Owned + Copy> {
   // this lists, for each cell that's seen through the edge, the cells that see it that way.
   edge_readers: Map<Size, List<Size>>,
 }
+  claim @forward.fits(@layout, @layout.neighborhood.offsets)
+  claim @backward.fits(@layout, @layout.neighborhood.offsets.map(offset => offset.reversed()))
+  claim every reader in 0..@layout.width * @layout.height {
+    every offset in @layout.neighborhood.offsets {
+      is_listed(@edge_readers, @layout, reader, offset)
+    }
+  }
+
+// If this look reaches a cell through the edge, the reader is in that cell's list.
+spec fn is_listed<Cell: Owned + Copy>(
+  edge_readers: Map<Size, List<Size>>,
+  layout: Layout<Cell>,
+  reader: Int,
+  offset: Offset,
+) -> Bool {
+  require 0 <= reader < layout.width * layout.height
+
+  (to_x, to_y) = layout.target(reader, offset)
+  if layout.contains(to_x, to_y) { return true }
+  :cell(x, y) = layout.beyond_edge(to_x, to_y) else return true
+  edge_readers.get(y * layout.width + x) is some(readers)
+    and any listed in readers { listed == reader }
+}
 
 // Fails unless every cell can see all of its neighbors.
 pub fn Wiring.new(take layout: Layout<Cell>) -> Wiring<Cell> fails LayoutError {
+  claim if succeeds { identical(result.layout, old layout) }
+
   if layout.has_uneven_seam() { fail :odd_height }
   forward = Stencil(layout, layout.neighborhood.offsets)
   backward = Stencil(layout, layout.neighborhood.offsets.map(offset => offset.reversed()))
@@ -27,11 +53,30 @@ fn find_edge_readers<Cell: Owned + Copy>(
   layout: Layout<Cell>,
   forward: Stencil,
 ) -> Map<Size, List<Size>> fails LayoutError {
+  proved require forward.fits(layout, layout.neighborhood.offsets)
+  claim if succeeds {
+    every reader in 0..layout.width * layout.height {
+      every offset in layout.neighborhood.offsets { is_listed(result, layout, reader, offset) }
+    }
+  }
+
   var readers = Map<Size, List<Size>>()
   for reader in 0..layout.cell_count() {
+    invariant every done in 0..reader {
+      every offset in layout.neighborhood.offsets { is_listed(readers, layout, done, offset) }
+    }
+
     (x, y) = layout.position_of(reader)
     if forward.covers(x, y) { continue }
-    for offset in layout.neighborhood.offsets {
+    for at, offset in layout.neighborhood.offsets {
+      invariant every done in 0..reader {
+        every other in layout.neighborhood.offsets { is_listed(readers, layout, done, other) }
+      }
+
+      invariant every done in layout.neighborhood.offsets[..at] {
+        is_listed(readers, layout, reader, done)
+      }
+
       (to_x, to_y) = layout.neighborhood.tiling.follow(x, y, offset)
       if layout.contains(to_x, to_y) { continue }
       :cell(column, row) = layout.beyond_edge(to_x, to_y) else continue
@@ -45,6 +90,9 @@ fn find_edge_readers<Cell: Owned + Copy>(
 
 // Replaces the contents of `neighbors` with what one cell sees.
 pub fn Wiring.gather(self, cells: [Cell], index: Size, edit neighbors: List<Cell>) {
+  require index < cells.size == @layout.cell_count()
+  claim identical(neighbors, @layout.neighbors(cells, index))
+
   neighbors.clear()
   (x, y) = @layout.position_of(index)
   if @forward.covers(x, y) {
@@ -60,19 +108,101 @@ pub fn Wiring.gather(self, cells: [Cell], index: Size, edit neighbors: List<Cell
 
 // Adds a changed cell to `awake`, along with every cell that reads it.
 pub fn Wiring.wake(self, changed: Size, edit awake: CellSet) {
+  require changed < @layout.cell_count()
+  claim awake.has(changed)
+  claim every index: Int {
+    if (old awake).has(index) { awake.has(index) }
+  }
+
+  claim every reader in 0..@layout.cell_count() {
+    if @layout.reads(reader, changed) { awake.has(reader) }
+  }
+
   awake.add(changed)
   if @edge_readers.get(changed) is some(readers) {
     for reader in readers { awake.add(reader) }
   }
 
+  @wake_direct_readers(changed, edit awake)
+  prove every reader in 0..@layout.cell_count() {
+    every offset in @layout.neighborhood.offsets {
+      if @layout.reads_by(reader, offset, changed) { awake.has(reader) }
+    }
+  } by {
+    reading_runs_backward(@layout, reader, offset, changed)
+  }
+}
+
+fn Wiring.wake_direct_readers(self, changed: Size, edit awake: CellSet) {
+  require changed < @layout.cell_count()
+  claim every index: Int {
+    if (old awake).has(index) { awake.has(index) }
+  }
+
+  claim every offset in @layout.neighborhood.offsets {
+    holds_target(awake, @layout, changed, offset.reversed())
+  }
+
   (x, y) = @layout.position_of(changed)
   if @backward.covers(x, y) {
-    for stride in @backward.strides(y) { awake.add(changed + stride) }
+    for at, stride in @backward.strides(y) {
+      invariant every index: Int {
+        if (old awake).has(index) { awake.has(index) }
+      }
+
+      invariant every done in @layout.neighborhood.offsets[..at] {
+        holds_target(awake, @layout, changed, done.reversed())
+      }
+
+      proof @backward.stride_is_right(
+        @layout,
+        @layout.neighborhood.offsets.map(offset => offset.reversed()),
+        changed,
+        at,
+      )
+      awake.add(changed + stride)
+    }
+
     return
   }
 
-  for offset in @layout.neighborhood.offsets {
+  for at, offset in @layout.neighborhood.offsets {
+    invariant every index: Int {
+      if (old awake).has(index) { awake.has(index) }
+    }
+
+    invariant every done in @layout.neighborhood.offsets[..at] {
+      holds_target(awake, @layout, changed, done.reversed())
+    }
+
     (from_x, from_y) = @layout.neighborhood.tiling.follow(x, y, offset.reversed())
     if @layout.contains(from_x, from_y) { awake.add(@layout.index_of(from_x, from_y)) }
+  }
+}
+
+spec fn holds_target<Cell: Owned + Copy>(
+  set: CellSet,
+  layout: Layout<Cell>,
+  index: Int,
+  offset: Offset,
+) -> Bool {
+  require 0 <= index < layout.width * layout.height
+
+  (x, y) = layout.target(index, offset)
+  if layout.contains(x, y) { set.has(y * layout.width + x) } else { true }
+}
+
+// If a cell reads another directly, then the reversed offset leads back to it.
+proof fn reading_runs_backward<Cell: Owned + Copy>(
+  layout: Layout<Cell>,
+  reader: Int,
+  offset: Offset,
+  index: Int,
+) {
+  require 0 <= reader < layout.width * layout.height
+
+  to = layout.target(reader, offset)
+  claim if layout.contains(to.0, to.1) and index == to.1 * layout.width + to.0 {
+    layout.target(index, offset.reversed()) == (reader % layout.width, reader / layout.width)
   }
 }

@@ -1,0 +1,23 @@
+// This file is only here for the proofs. Generic code is proved for the cell types and the stored
+// functions that it's given, so this gives it lookup tables, which can stand for any rule and any
+// custom edge on a grid of Ints.
+
+import ./automata { Automaton, Edge, Layout, Rule, Source }
+
+pub fn any_rule(table: Map<(Int, List<Int>), Int>) -> Rule<Int> { look_up_state(_, _, table) }
+
+fn look_up_state(cell: Int, neighbors: [Int], table: Map<(Int, List<Int>), Int>) -> Int {
+  table.get((cell, copy neighbors)) else cell
+}
+
+pub fn any_edge(table: Map<(Int, Int), Source<Int>>) -> Edge<Int> {
+  :custom(look_up_source(_, _, table))
+}
+
+fn look_up_source(x: Int, y: Int, table: Map<(Int, Int), Source<Int>>) -> Source<Int> {
+  table.get((x, y)) else :value(0)
+}
+
+pub fn any_grid(layout: Layout<Int>, cells: [Int]) -> Automaton<Int> fails automata.LayoutError {
+  Automaton.filled_by(layout, (x, y) => cells[y * layout.width + x])
+}
