@@ -2,7 +2,7 @@
 
 pub module
 
-import ./src/cell_sets { CellSet }
+import ./src/cell_sets { CellSet, is_ascending }
 import ./src/layouts
 import ./src/neighborhoods
 import ./src/repeats { RepeatFinder }
@@ -61,6 +61,8 @@ pub type Automaton<Cell: Owned + Copy + Equal> {
   awake: CellSet,
   repeats: RepeatFinder<Cell>,
 }
+  claim @cells.size == @wiring.layout.width * @wiring.layout.height
+  claim if @last_rule is some(rule) { sleepers_are_quiet(@wiring.layout, @cells, @awake, rule) }
 
 // Returns a grid whose cells are all the same.
 pub fn Automaton.new(take layout: Layout<Cell>, cell: Cell) -> Automaton<Cell> fails LayoutError {
@@ -90,55 +92,93 @@ pub fn Automaton.get(self, x: Int, y: Int) -> read Cell? {
 
 // Replaces a cell between steps. Setting it to a value that's equal to its own does nothing.
 pub fn Automaton.set(edit self, x: Int, y: Int, take cell: Cell) fails OutsideGrid {
+  claim fails == not @layout().contains(x, y)
+  claim every index, before in old @cells {
+    is_replaced = succeeds and index == y * @layout().width + x and old cell != before
+    identical(@cells[index], if is_replaced { old cell } else { before })
+  }
+
   if not @layout().contains(x, y) { fail OutsideGrid { x, y } }
   index = @layout().index_of(x, y)
   if cell == @cells[index] { return }
-  @write(index, cell)
+  @repeats.note_write(index, cell)
+  @cells[index] = cell
+  @wiring.wake(index, edit @awake)
   @repeats.restart(@cells)
+  proof if @last_rule is some(rule) {
+    sleepers_stay_quiet(@wiring.layout, old @cells, @cells, @awake, rule)
+  }
 }
 
 // Advances every cell by one generation, all at once. A cell whose next state is equal to its
-// current one keeps the current one.
+// current one keeps the current one, and likewise a rule that's equal to the last one.
 pub fn Automaton.step(edit self, take rule: Rule<Cell>) -> ignorable Report<Cell> {
-  var due = @awake.drain()
+  spec used = if old @last_rule is some(last) and last == old rule { last } else { old rule }
 
-  // An area that was quiet under one rule needn't be under another.
-  if @last_rule != rule {
+  // Every cell, skipped or not, ends up as the rule says from the previous generation alone.
+  claim every index, before in old @cells {
+    after = outcome(@layout(), old @cells, index, used)
+    identical(@cells[index], if after != before { after } else { before })
+  }
+
+  claim lists_changes(result.changes, @layout(), old @cells, used)
+  claim (result.status is :frozen) == result.changes.is_empty()
+  claim identical(@layout(), (old self).layout()) and @generation == old @generation + 1
+
+  // The last rule is taken out until the step is done, so that if this one panics and the program
+  // goes on, the next step visits every cell.
+  var in_force = rule, due = @awake.drain()
+  if @last_rule.take() is some(last) and last == in_force {
+    in_force = last
+  } else {
+    // An area that was quiet under one rule needn't be under another.
     due = List.filled_by(@cells.size, index => index)
     @repeats.restart(@cells)
   }
 
   // Nothing is written until every cell has been read.
-  changes = @changes_among(due, rule)
-  for change in changes { @write(@layout().index_of(change.x, change.y), change.after) }
-  @last_rule = rule
+  changes = changes_among(due, @wiring, @cells, in_force)
+  apply(changes, @wiring, edit @cells, edit @awake, edit @repeats)
+  proof sleepers_stay_quiet(@wiring.layout, old @cells, @cells, @awake, in_force)
+  @last_rule = in_force
   @generation += 1
   @repeats.note_step(@cells)
   Report { status: status_of(changes.size, @repeats.period), changes, visited: due.size }
 }
 
 fn status_of(change_count: Size, period: Int?) -> Status {
-  if change_count == 0 {
-    :frozen
-  } else if period is some(steps) {
-    :repeating(steps)
-  } else {
-    :changing
-  }
+  if change_count == 0 { return :frozen }
+  if period is some(steps) { :repeating(steps) } else { :changing }
 }
 
-fn Automaton.changes_among(
-  self,
+fn changes_among<Cell: Owned + Copy + Equal>(
   due: [Size],
-  rule: fn(Cell, [Cell]) -> Cell,
+  wiring: Wiring<Cell>,
+  cells: [Cell],
+  rule: Rule<Cell>,
 ) -> List<Change<Cell>> {
+  spec layout = wiring.layout
+  proved require cells.size == layout.width * layout.height and is_ascending(due)
+  proved require every index in 0..cells.size {
+    due.has(index) or is_quiet(layout, cells, index, rule)
+  }
+
+  claim lists_changes(result, layout, cells, rule)
+
   var changes = List<Change<Cell>>(), neighbors = List<Cell>()
-  for index in due {
-    @wiring.gather(@cells, index, edit neighbors)
-    before = @cells[index]
+  for done, index in due {
+    invariant every change in changes { is_true_change(change, layout, cells, rule) }
+    invariant in_reading_order(changes, layout)
+    invariant every change in changes { done > 0 and change.index_in(layout) <= due[done - 1] }
+    invariant every seen in due[..done] {
+      seen < cells.size and (is_quiet(layout, cells, seen, rule) or mentions(changes, layout, seen))
+    }
+
+    wiring.gather(cells, index, edit neighbors)
+    before = cells[index]
     after = rule(before, neighbors)
     if after != before {
-      (x, y) = @layout().position_of(index)
+      (x, y) = wiring.layout.position_of(index)
       changes.push(Change { x, y, before, after })
     }
   }
@@ -146,8 +186,154 @@ fn Automaton.changes_among(
   changes
 }
 
-fn Automaton.write(edit self, index: Size, take cell: Cell) {
-  @repeats.note_write(index, cell)
-  @cells[index] = cell
-  @wiring.wake(index, edit @awake)
+fn apply<Cell: Owned + Copy + Equal>(
+  changes: [Change<Cell>],
+  wiring: Wiring<Cell>,
+  edit cells: List<Cell>,
+  edit awake: CellSet,
+  edit repeats: RepeatFinder<Cell>,
+) {
+  spec layout = wiring.layout
+  proved require cells.size == layout.width * layout.height and in_reading_order(changes, layout)
+  proved require every change in changes { layout.contains(change.x, change.y) }
+  claim cells.size == old cells.size
+  claim every change in changes {
+    identical(cells[change.index_in(layout)], change.after)
+      and is_woken(layout, change.index_in(layout), awake)
+  }
+
+  claim every index in 0..cells.size {
+    mentions(changes, layout, index) or identical(cells[index], old cells[index])
+  }
+
+  for done, change in changes {
+    invariant cells.size == old cells.size
+    invariant every made in changes[..done] { identical(cells[made.index_in(layout)], made.after) }
+    invariant every made in changes[..done] { is_woken(layout, made.index_in(layout), awake) }
+    invariant every index in 0..cells.size {
+      mentions(changes, layout, index) or identical(cells[index], old cells[index])
+    }
+
+    index = wiring.layout.index_of(change.x, change.y)
+    repeats.note_write(index, change.after)
+    cells[index] = change.after
+    wiring.wake(index, edit awake)
+  }
+}
+
+// The claims above are written in terms of these definitions, which are never compiled.
+
+// What the rule makes of one cell of a grid.
+spec fn outcome<Cell: Owned + Copy + Equal>(
+  layout: Layout<Cell>,
+  cells: [Cell],
+  index: Int,
+  rule: Rule<Cell>,
+) -> Cell {
+  require 0 <= index < cells.size == layout.width * layout.height
+
+  rule(cells[index], layout.neighbors(cells, index))
+}
+
+spec fn is_quiet<Cell: Owned + Copy + Equal>(
+  layout: Layout<Cell>,
+  cells: [Cell],
+  index: Int,
+  rule: Rule<Cell>,
+) -> Bool {
+  require 0 <= index < cells.size == layout.width * layout.height
+
+  outcome(layout, cells, index, rule) == cells[index]
+}
+
+spec fn sleepers_are_quiet<Cell: Owned + Copy + Equal>(
+  layout: Layout<Cell>,
+  cells: [Cell],
+  awake: CellSet,
+  rule: Rule<Cell>,
+) -> Bool {
+  require cells.size == layout.width * layout.height
+
+  every index in 0..cells.size { awake.has(index) or is_quiet(layout, cells, index, rule) }
+}
+
+// The list has each cell that the rule changes, once and in reading order, and nothing else.
+spec fn lists_changes<Cell: Owned + Copy + Equal>(
+  changes: [Change<Cell>],
+  layout: Layout<Cell>,
+  cells: [Cell],
+  rule: Rule<Cell>,
+) -> Bool {
+  require cells.size == layout.width * layout.height
+
+  in_reading_order(changes, layout)
+    and (every change in changes { is_true_change(change, layout, cells, rule) })
+    and every index in 0..cells.size {
+      is_quiet(layout, cells, index, rule) or mentions(changes, layout, index)
+    }
+}
+
+spec fn is_true_change<Cell: Owned + Copy + Equal>(
+  change: Change<Cell>,
+  layout: Layout<Cell>,
+  cells: [Cell],
+  rule: Rule<Cell>,
+) -> Bool {
+  require cells.size == layout.width * layout.height
+
+  index = change.index_in(layout)
+  layout.contains(change.x, change.y)
+    and 0 <= index < cells.size
+    and identical(change.before, cells[index])
+    and identical(change.after, outcome(layout, cells, index, rule))
+    and change.after != change.before
+}
+
+spec fn in_reading_order<Cell: Owned + Copy>(
+  changes: [Change<Cell>],
+  layout: Layout<Cell>,
+) -> Bool {
+  every j in 0..changes.size {
+    every i in 0..j { changes[i].index_in(layout) < changes[j].index_in(layout) }
+  }
+}
+
+spec fn mentions<Cell: Owned + Copy>(
+  changes: [Change<Cell>],
+  layout: Layout<Cell>,
+  index: Int,
+) -> Bool {
+  any change in changes { change.index_in(layout) == index }
+}
+
+spec fn Change.index_in<Cell: Owned + Copy>(self, layout: Layout<Cell>) -> Int {
+  @y * layout.width + @x
+}
+
+spec fn is_woken<Cell: Owned + Copy>(layout: Layout<Cell>, index: Int, awake: CellSet) -> Bool {
+  awake.has(index) and every reader in 0..layout.width * layout.height {
+    if layout.reads(reader, index) { awake.has(reader) }
+  }
+}
+
+// This is why skipping is safe. A cell that's still asleep sees just what it saw before.
+proof fn sleepers_stay_quiet<Cell: Owned + Copy + Equal>(
+  layout: Layout<Cell>,
+  before: [Cell],
+  after: [Cell],
+  awake: CellSet,
+  rule: Rule<Cell>,
+) {
+  require before.size == after.size == layout.width * layout.height
+  require sleepers_are_quiet(layout, before, awake, rule)
+  require every index in 0..before.size {
+    identical(before[index], after[index]) or is_woken(layout, index, awake)
+  }
+
+  claim sleepers_are_quiet(layout, after, awake, rule)
+
+  prove every reader in 0..before.size {
+    awake.has(reader)
+      or identical(layout.neighbors(before, reader), layout.neighbors(after, reader))
+  }
 }

@@ -21,3 +21,5 @@ fn look_up_source(x: Int, y: Int, table: Map<(Int, Int), Source<Int>>) -> Source
 pub fn any_grid(layout: Layout<Int>, cells: [Int]) -> Automaton<Int> fails automata.LayoutError {
   Automaton.filled_by(layout, (x, y) => cells[y * layout.width + x])
 }
+
+pub fn any_step(edit world: Automaton<Int>, take rule: Rule<Int>) { world.step(rule) }
