@@ -5,7 +5,7 @@ pub module
 import ./src/cell_sets { CellSet, is_ascending }
 import ./src/layouts
 import ./src/neighborhoods
-import ./src/repeats { RepeatFinder }
+import ./src/repeats { RepeatFinder, has_repeat }
 import ./src/wirings { Wiring }
 
 pub type Tiling = neighborhoods.Tiling
@@ -63,6 +63,7 @@ pub type Automaton<Cell: Owned + Copy + Equal> {
 }
   claim @cells.size == @wiring.layout.width * @wiring.layout.height
   claim if @last_rule is some(rule) { sleepers_are_quiet(@wiring.layout, @cells, @awake, rule) }
+  claim @repeats.follows(@cells) and identical(@repeats.history.last(), some(@cells))
 
 // Returns a grid whose cells are all the same.
 pub fn Automaton.new(take layout: Layout<Cell>, cell: Cell) -> Automaton<Cell> fails LayoutError {
@@ -98,11 +99,12 @@ pub fn Automaton.set(edit self, x: Int, y: Int, take cell: Cell) fails OutsideGr
     identical(@cells[index], if is_replaced { old cell } else { before })
   }
 
+  claim identical(@cells, old @cells) or identical(@repeats.history, [@cells])
+
   if not @layout().contains(x, y) { fail OutsideGrid { x, y } }
   index = @layout().index_of(x, y)
   if cell == @cells[index] { return }
-  @repeats.note_write(index, cell)
-  @cells[index] = cell
+  @repeats.write(edit @cells, index, cell)
   @wiring.wake(index, edit @awake)
   @repeats.restart(@cells)
   proof if @last_rule is some(rule) {
@@ -124,6 +126,13 @@ pub fn Automaton.step(edit self, take rule: Rule<Cell>) -> ignorable Report<Cell
   claim lists_changes(result.changes, @layout(), old @cells, used)
   claim (result.status is :frozen) == result.changes.is_empty()
   claim identical(@layout(), (old self).layout()) and @generation == old @generation + 1
+
+  // A repeat is between two grids that this rule made one from the other, with no edits.
+  claim if result.status is :repeating(steps) { has_repeat(@repeats.history, steps) }
+  claim identical(
+    @repeats.history,
+    (if old @last_rule == old rule { old @repeats.history } else { [old @cells] }) + [@cells],
+  )
 
   // The last rule is taken out until the step is done, so that if this one panics and the program
   // goes on, the next step visits every cell.
@@ -196,6 +205,8 @@ fn apply<Cell: Owned + Copy + Equal>(
   spec layout = wiring.layout
   proved require cells.size == layout.width * layout.height and in_reading_order(changes, layout)
   proved require every change in changes { layout.contains(change.x, change.y) }
+  claim if (old repeats).follows(old cells) { repeats.follows(cells) }
+  claim identical(repeats.history, old repeats.history)
   claim cells.size == old cells.size
   claim every change in changes {
     identical(cells[change.index_in(layout)], change.after)
@@ -207,6 +218,8 @@ fn apply<Cell: Owned + Copy + Equal>(
   }
 
   for done, change in changes {
+    invariant if (old repeats).follows(old cells) { repeats.follows(cells) }
+    invariant identical(repeats.history, old repeats.history)
     invariant cells.size == old cells.size
     invariant every made in changes[..done] { identical(cells[made.index_in(layout)], made.after) }
     invariant every made in changes[..done] { is_woken(layout, made.index_in(layout), awake) }
@@ -215,8 +228,7 @@ fn apply<Cell: Owned + Copy + Equal>(
     }
 
     index = wiring.layout.index_of(change.x, change.y)
-    repeats.note_write(index, change.after)
-    cells[index] = change.after
+    repeats.write(edit cells, index, change.after)
     wiring.wake(index, edit awake)
   }
 }

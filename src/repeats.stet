@@ -14,28 +14,59 @@ pub type RepeatFinder<Cell: Owned + Copy + Equal> {
   distant: Snapshot<Cell>,
   distant_lifetime: Int = 2 * short_period,
   pub readonly period: Int? = none,
+  // Every grid since the last restart, with the latest one last.
+  pub readonly history: ProofOnly<List<List<Cell>>>,
+}
+  claim @recent.is_from(@history) and @distant.is_from(@history)
+  claim if @period is some(steps) { has_repeat(@history, steps) }
+
+// Two whole grids that are this many steps apart are equal.
+pub spec fn has_repeat<Cell: Owned + Copy + Equal>(history: [List<Cell>], steps: Int) -> Bool {
+  steps > 0 and any later in steps..history.size { history[later - steps] == history[later] }
+}
+
+// The finder has been told of every write that led to this grid.
+pub spec fn RepeatFinder.follows(self, cells: [Cell]) -> Bool {
+  @recent.follows(cells) and @distant.follows(cells)
 }
 
 pub fn RepeatFinder.new(cells: [Cell]) -> RepeatFinder<Cell> {
-  RepeatFinder { recent: Snapshot(cells), distant: Snapshot(cells) }
+  claim result.follows(cells) and identical(result.history, [cells])
+
+  RepeatFinder { recent: Snapshot(cells), distant: Snapshot(cells), history: proof_only([cells]) }
 }
 
-// Has to be told of each cell that's written.
-pub fn RepeatFinder.note_write(edit self, index: Size, cell: Cell) {
+// Replaces a cell of the grid. Every write has to go through here.
+pub fn RepeatFinder.write(edit self, edit cells: List<Cell>, index: Size, take cell: Cell) {
+  claim if (old self).follows(old cells) { @follows(cells) }
+  claim identical(@history, old @history)
+  claim cells.size == old cells.size and every at in 0..cells.size {
+    identical(cells[at], if at == index { old cell } else { old cells[at] })
+  }
+
   @recent.note_write(index, cell)
   @distant.note_write(index, cell)
+  cells[index] = cell
 }
 
 // Forgets the past, which says nothing about the future after an edit or under a new rule.
 pub fn RepeatFinder.restart(edit self, cells: [Cell]) {
+  proved require @follows(cells)
+  claim @follows(cells) and identical(@history, [cells])
+
   @recent.retake(cells)
   @distant.retake(cells)
   @distant_lifetime = 2 * short_period
   @period = none
+  @history = proof_only([cells])
 }
 
 // Looks at the grid that a step has made. A period that's been found stands until a restart.
 pub fn RepeatFinder.note_step(edit self, cells: [Cell]) {
+  proved require @follows(cells)
+  claim @follows(cells) and identical(@history, old @history + [cells])
+
+  @history = proof_only(@history + [cells])
   @recent.age += 1
   @distant.age += 1
   if @period is none {
@@ -71,7 +102,16 @@ fn Snapshot.note_write(edit self, index: Size, cell: Cell) {
 }
 
 fn Snapshot.retake(edit self, cells: [Cell]) {
-  for index in @written.drain() {
+  proved require @follows(cells)
+  claim identical(@cells, cells) and @age == 0
+
+  written = @written.drain()
+  for done, index in written {
+    invariant @cells.size == cells.size
+    invariant every at in 0..cells.size {
+      identical(@cells[at], cells[at]) or written[done..].has(at)
+    }
+
     @cells[index] = cells[index]
     @differs[index] = false
   }
@@ -83,4 +123,14 @@ fn Snapshot.retake(edit self, cells: [Cell]) {
 // The count only saves time. It's the comparison of the whole grids that decides.
 fn Snapshot.age_if_equal(self, cells: [Cell]) -> Int? {
   if @differing_count == 0 and @cells == cells { @age } else { none }
+}
+
+spec fn Snapshot.follows(self, cells: [Cell]) -> Bool {
+  @cells.size == cells.size and every index in 0..cells.size {
+    @written.has(index) or identical(@cells[index], cells[index])
+  }
+}
+
+spec fn Snapshot.is_from(self, history: [List<Cell>]) -> Bool {
+  0 <= @age < history.size and identical(@cells, history[history.size - 1 - @age])
 }
