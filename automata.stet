@@ -2,6 +2,9 @@
 
 pub module
 
+// Keep `proved require` out of this package. A user's release would have to prove it again for
+// their own rule, and that fails for any rule that might panic. Use a claim with a condition.
+
 import ./src/cell_sets { CellSet, is_ascending }
 import ./src/layouts
 import ./src/neighborhoods
@@ -167,18 +170,20 @@ fn changes_among<Cell: Owned + Copy + Equal>(
   rule: Rule<Cell>,
 ) -> List<Change<Cell>> {
   spec layout = wiring.layout
-  proved require cells.size == layout.width * layout.height and is_ascending(due)
-  proved require every index in 0..cells.size {
-    due.has(index) or is_quiet(layout, cells, index, rule)
+  require cells.size == wiring.layout.cell_count()
+  claim if is_ascending(due)
+      and every index in 0..cells.size { due.has(index) or is_quiet(layout, cells, index, rule) } {
+    lists_changes(result, layout, cells, rule)
   }
-
-  claim lists_changes(result, layout, cells, rule)
 
   var changes = List<Change<Cell>>(), neighbors = List<Cell>()
   for done, index in due {
     invariant every change in changes { is_true_change(change, layout, cells, rule) }
-    invariant in_reading_order(changes, layout)
-    invariant every change in changes { done > 0 and change.index_in(layout) <= due[done - 1] }
+    invariant if is_ascending(due) {
+      in_reading_order(changes, layout)
+        and every change in changes { done > 0 and change.index_in(layout) <= due[done - 1] }
+    }
+
     invariant every seen in due[..done] {
       seen < cells.size and (is_quiet(layout, cells, seen, rule) or mentions(changes, layout, seen))
     }
@@ -203,14 +208,15 @@ fn apply<Cell: Owned + Copy + Equal>(
   edit repeats: RepeatFinder<Cell>,
 ) {
   spec layout = wiring.layout
-  proved require cells.size == layout.width * layout.height and in_reading_order(changes, layout)
-  proved require every change in changes { layout.contains(change.x, change.y) }
+  require cells.size == wiring.layout.cell_count()
   claim if (old repeats).follows(old cells) { repeats.follows(cells) }
   claim identical(repeats.history, old repeats.history)
   claim cells.size == old cells.size
-  claim every change in changes {
-    identical(cells[change.index_in(layout)], change.after)
-      and is_woken(layout, change.index_in(layout), awake)
+  claim every change in changes { is_woken(layout, change.index_in(layout), awake) }
+  claim if in_reading_order(changes, layout) {
+    every change in changes {
+      identical(cells.get(change.index_in(layout)), some(change.after))
+    }
   }
 
   claim every index in 0..cells.size {
@@ -221,7 +227,12 @@ fn apply<Cell: Owned + Copy + Equal>(
     invariant if (old repeats).follows(old cells) { repeats.follows(cells) }
     invariant identical(repeats.history, old repeats.history)
     invariant cells.size == old cells.size
-    invariant every made in changes[..done] { identical(cells[made.index_in(layout)], made.after) }
+    invariant if in_reading_order(changes, layout) {
+      every made in changes[..done] {
+        identical(cells.get(made.index_in(layout)), some(made.after))
+      }
+    }
+
     invariant every made in changes[..done] { is_woken(layout, made.index_in(layout), awake) }
     invariant every index in 0..cells.size {
       mentions(changes, layout, index) or identical(cells[index], old cells[index])

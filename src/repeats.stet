@@ -17,17 +17,24 @@ pub type RepeatFinder<Cell: Owned + Copy + Equal> {
   // Every grid since the last restart, with the latest one last.
   pub readonly history: ProofOnly<List<List<Cell>>>,
 }
-  claim @recent.is_from(@history) and @distant.is_from(@history)
-  claim if @period is some(steps) { has_repeat(@history, steps) }
 
 // Two whole grids that are this many steps apart are equal.
 pub spec fn has_repeat<Cell: Owned + Copy + Equal>(history: [List<Cell>], steps: Int) -> Bool {
-  steps > 0 and any later in steps..history.size { history[later - steps] == history[later] }
+  steps > 0 and any later in steps..history.size {
+    earlier = history[later - steps]
+    earlier.size == history[later].size
+      and every index, cell in earlier { cell == history[later][index] }
+  }
 }
 
-// The finder has been told of every write that led to this grid.
+// The finder has been told of every write that led to this grid, and all that it holds is true of
+// its history.
 pub spec fn RepeatFinder.follows(self, cells: [Cell]) -> Bool {
-  @recent.follows(cells) and @distant.follows(cells)
+  @recent.follows(cells)
+    and @distant.follows(cells)
+    and @recent.is_from(@history)
+    and @distant.is_from(@history)
+    and if @period is some(steps) { has_repeat(@history, steps) } else { true }
 }
 
 pub fn RepeatFinder.new(cells: [Cell]) -> RepeatFinder<Cell> {
@@ -51,8 +58,8 @@ pub fn RepeatFinder.write(edit self, edit cells: List<Cell>, index: Size, take c
 
 // Forgets the past, which says nothing about the future after an edit or under a new rule.
 pub fn RepeatFinder.restart(edit self, cells: [Cell]) {
-  proved require @follows(cells)
-  claim @follows(cells) and identical(@history, [cells])
+  claim if (old self).follows(cells) { @follows(cells) }
+  claim identical(@history, [cells])
 
   @recent.retake(cells)
   @distant.retake(cells)
@@ -63,8 +70,8 @@ pub fn RepeatFinder.restart(edit self, cells: [Cell]) {
 
 // Looks at the grid that a step has made. A period that's been found stands until a restart.
 pub fn RepeatFinder.note_step(edit self, cells: [Cell]) {
-  proved require @follows(cells)
-  claim @follows(cells) and identical(@history, old @history + [cells])
+  claim if (old self).follows(cells) { @follows(cells) }
+  claim identical(@history, old @history + [cells])
 
   @history = proof_only(@history + [cells])
   @recent.age += 1
@@ -102,14 +109,15 @@ fn Snapshot.note_write(edit self, index: Size, cell: Cell) {
 }
 
 fn Snapshot.retake(edit self, cells: [Cell]) {
-  proved require @follows(cells)
-  claim identical(@cells, cells) and @age == 0
+  claim if (old self).follows(cells) { identical(@cells, cells) }
+  claim @age == 0
 
   written = @written.drain()
   for done, index in written {
-    invariant @cells.size == cells.size
-    invariant every at in 0..cells.size {
-      identical(@cells[at], cells[at]) or written[done..].has(at)
+    invariant if (old self).follows(cells) {
+      @cells.size == cells.size and every at in 0..cells.size {
+        identical(@cells[at], cells[at]) or written[done..].has(at)
+      }
     }
 
     @cells[index] = cells[index]

@@ -53,8 +53,8 @@ fn find_edge_readers<Cell: Owned + Copy>(
   layout: Layout<Cell>,
   forward: Stencil,
 ) -> Map<Size, List<Size>> fails LayoutError {
-  proved require forward.fits(layout, layout.neighborhood.offsets)
-  claim if succeeds {
+  spec fits = forward.fits(layout, layout.neighborhood.offsets)
+  claim if succeeds and fits {
     every reader in 0..layout.width * layout.height {
       every offset in layout.neighborhood.offsets { is_listed(result, layout, reader, offset) }
     }
@@ -62,15 +62,19 @@ fn find_edge_readers<Cell: Owned + Copy>(
 
   var readers = Map<Size, List<Size>>()
   for reader in 0..layout.cell_count() {
-    invariant every done in 0..reader {
-      every offset in layout.neighborhood.offsets { is_listed(readers, layout, done, offset) }
+    invariant if fits {
+      every done in 0..reader {
+        every offset in layout.neighborhood.offsets { is_listed(readers, layout, done, offset) }
+      }
     }
 
     (x, y) = layout.position_of(reader)
     if forward.covers(x, y) { continue }
     for at, offset in layout.neighborhood.offsets {
-      invariant every done in 0..reader {
-        every other in layout.neighborhood.offsets { is_listed(readers, layout, done, other) }
+      invariant if fits {
+        every done in 0..reader {
+          every other in layout.neighborhood.offsets { is_listed(readers, layout, done, other) }
+        }
       }
 
       invariant every done in layout.neighborhood.offsets[..at] {
