@@ -5,10 +5,11 @@ pub module
 // Keep `proved require` out of this package. A user's release would have to prove it again for
 // their own rule, and that fails for any rule that might panic. Use a claim with a condition.
 
-import ./src/cell_sets { CellSet, is_ascending }
+import ./src/cell_sets { CellSet }
 import ./src/layouts
 import ./src/neighborhoods
 import ./src/repeats { RepeatFinder, has_repeat }
+import ./src/updates { lists_changes, outcome, sleepers_are_quiet, sleepers_stay_quiet }
 import ./src/wirings { Wiring }
 
 pub type Tiling = neighborhoods.Tiling
@@ -21,13 +22,12 @@ pub type Source<Cell> = layouts.Source<Cell>
 pub type Edge<Cell> = layouts.Edge<Cell>
 pub type Layout<Cell: Owned + Copy> = layouts.Layout<Cell>
 pub type LayoutError = layouts.LayoutError
+pub type Change<Cell> = updates.Change<Cell>
 
 // Returns a cell's next state, given its state and its neighbors' in the neighborhood's order.
 // It's a stored function and not a closure, so it's pure, and a step can tell whether it's the rule
 // that the last step had. To give one a setting, store that with it, as in `diffuse(_, _, rate)`.
 pub type Rule<Cell> = fn(Cell, [Cell]) -> Cell
-
-pub data Change<Cell> { x: Int, y: Int, before: Cell, after: Cell }
 
 // Where the grid is heading, if it's left to the same rule with no edits.
 pub type Status =
@@ -149,8 +149,8 @@ pub fn Automaton.step(edit self, take rule: Rule<Cell>) -> ignorable Report<Cell
   }
 
   // Nothing is written until every cell has been read.
-  changes = changes_among(due, @wiring, @cells, in_force)
-  apply(changes, @wiring, edit @cells, edit @awake, edit @repeats)
+  changes = updates.changes_among(due, @wiring, @cells, in_force)
+  updates.apply(changes, @wiring, edit @cells, edit @awake, edit @repeats)
   proof sleepers_stay_quiet(@wiring.layout, old @cells, @cells, @awake, in_force)
   @last_rule = in_force
   @generation += 1
@@ -161,202 +161,4 @@ pub fn Automaton.step(edit self, take rule: Rule<Cell>) -> ignorable Report<Cell
 fn status_of(change_count: Size, period: Int?) -> Status {
   if change_count == 0 { return :frozen }
   if period is some(steps) { :repeating(steps) } else { :changing }
-}
-
-fn changes_among<Cell: Owned + Copy + Equal>(
-  due: [Size],
-  wiring: Wiring<Cell>,
-  cells: [Cell],
-  rule: Rule<Cell>,
-) -> List<Change<Cell>> {
-  spec layout = wiring.layout
-  require cells.size == wiring.layout.cell_count()
-  claim if is_ascending(due)
-      and every index in 0..cells.size { due.has(index) or is_quiet(layout, cells, index, rule) } {
-    lists_changes(result, layout, cells, rule)
-  }
-
-  var changes = List<Change<Cell>>(), neighbors = List<Cell>()
-  for done, index in due {
-    invariant every change in changes { is_true_change(change, layout, cells, rule) }
-    invariant if is_ascending(due) {
-      in_reading_order(changes, layout)
-        and every change in changes { done > 0 and change.index_in(layout) <= due[done - 1] }
-    }
-
-    invariant every seen in due[..done] {
-      seen < cells.size and (is_quiet(layout, cells, seen, rule) or mentions(changes, layout, seen))
-    }
-
-    wiring.gather(cells, index, edit neighbors)
-    before = cells[index]
-    after = rule(before, neighbors)
-    if after != before {
-      (x, y) = wiring.layout.position_of(index)
-      changes.push(Change { x, y, before, after })
-    }
-  }
-
-  changes
-}
-
-fn apply<Cell: Owned + Copy + Equal>(
-  changes: [Change<Cell>],
-  wiring: Wiring<Cell>,
-  edit cells: List<Cell>,
-  edit awake: CellSet,
-  edit repeats: RepeatFinder<Cell>,
-) {
-  spec layout = wiring.layout
-  require cells.size == wiring.layout.cell_count()
-  claim if (old repeats).follows(old cells) { repeats.follows(cells) }
-  claim identical(repeats.history, old repeats.history)
-  claim cells.size == old cells.size
-  claim every change in changes { is_woken(layout, change.index_in(layout), awake) }
-  claim if in_reading_order(changes, layout) {
-    every change in changes {
-      identical(cells.get(change.index_in(layout)), some(change.after))
-    }
-  }
-
-  claim every index in 0..cells.size {
-    mentions(changes, layout, index) or identical(cells[index], old cells[index])
-  }
-
-  for done, change in changes {
-    invariant if (old repeats).follows(old cells) { repeats.follows(cells) }
-    invariant identical(repeats.history, old repeats.history)
-    invariant cells.size == old cells.size
-    invariant if in_reading_order(changes, layout) {
-      every made in changes[..done] {
-        identical(cells.get(made.index_in(layout)), some(made.after))
-      }
-    }
-
-    invariant every made in changes[..done] { is_woken(layout, made.index_in(layout), awake) }
-    invariant every index in 0..cells.size {
-      mentions(changes, layout, index) or identical(cells[index], old cells[index])
-    }
-
-    index = wiring.layout.index_of(change.x, change.y)
-    repeats.write(edit cells, index, change.after)
-    wiring.wake(index, edit awake)
-  }
-}
-
-// The claims above are written in terms of these definitions, which are never compiled.
-
-// What the rule makes of one cell of a grid.
-spec fn outcome<Cell: Owned + Copy + Equal>(
-  layout: Layout<Cell>,
-  cells: [Cell],
-  index: Int,
-  rule: Rule<Cell>,
-) -> Cell {
-  require 0 <= index < cells.size == layout.width * layout.height
-
-  rule(cells[index], layout.neighbors(cells, index))
-}
-
-spec fn is_quiet<Cell: Owned + Copy + Equal>(
-  layout: Layout<Cell>,
-  cells: [Cell],
-  index: Int,
-  rule: Rule<Cell>,
-) -> Bool {
-  require 0 <= index < cells.size == layout.width * layout.height
-
-  outcome(layout, cells, index, rule) == cells[index]
-}
-
-spec fn sleepers_are_quiet<Cell: Owned + Copy + Equal>(
-  layout: Layout<Cell>,
-  cells: [Cell],
-  awake: CellSet,
-  rule: Rule<Cell>,
-) -> Bool {
-  require cells.size == layout.width * layout.height
-
-  every index in 0..cells.size { awake.has(index) or is_quiet(layout, cells, index, rule) }
-}
-
-// The list has each cell that the rule changes, once and in reading order, and nothing else.
-spec fn lists_changes<Cell: Owned + Copy + Equal>(
-  changes: [Change<Cell>],
-  layout: Layout<Cell>,
-  cells: [Cell],
-  rule: Rule<Cell>,
-) -> Bool {
-  require cells.size == layout.width * layout.height
-
-  in_reading_order(changes, layout)
-    and (every change in changes { is_true_change(change, layout, cells, rule) })
-    and every index in 0..cells.size {
-      is_quiet(layout, cells, index, rule) or mentions(changes, layout, index)
-    }
-}
-
-spec fn is_true_change<Cell: Owned + Copy + Equal>(
-  change: Change<Cell>,
-  layout: Layout<Cell>,
-  cells: [Cell],
-  rule: Rule<Cell>,
-) -> Bool {
-  require cells.size == layout.width * layout.height
-
-  index = change.index_in(layout)
-  layout.contains(change.x, change.y)
-    and 0 <= index < cells.size
-    and identical(change.before, cells[index])
-    and identical(change.after, outcome(layout, cells, index, rule))
-    and change.after != change.before
-}
-
-spec fn in_reading_order<Cell: Owned + Copy>(
-  changes: [Change<Cell>],
-  layout: Layout<Cell>,
-) -> Bool {
-  every j in 0..changes.size {
-    every i in 0..j { changes[i].index_in(layout) < changes[j].index_in(layout) }
-  }
-}
-
-spec fn mentions<Cell: Owned + Copy>(
-  changes: [Change<Cell>],
-  layout: Layout<Cell>,
-  index: Int,
-) -> Bool {
-  any change in changes { change.index_in(layout) == index }
-}
-
-spec fn Change.index_in<Cell: Owned + Copy>(self, layout: Layout<Cell>) -> Int {
-  @y * layout.width + @x
-}
-
-spec fn is_woken<Cell: Owned + Copy>(layout: Layout<Cell>, index: Int, awake: CellSet) -> Bool {
-  awake.has(index) and every reader in 0..layout.width * layout.height {
-    if layout.reads(reader, index) { awake.has(reader) }
-  }
-}
-
-// This is why skipping is safe. A cell that's still asleep sees just what it saw before.
-proof fn sleepers_stay_quiet<Cell: Owned + Copy + Equal>(
-  layout: Layout<Cell>,
-  before: [Cell],
-  after: [Cell],
-  awake: CellSet,
-  rule: Rule<Cell>,
-) {
-  require before.size == after.size == layout.width * layout.height
-  require sleepers_are_quiet(layout, before, awake, rule)
-  require every index in 0..before.size {
-    identical(before[index], after[index]) or is_woken(layout, index, awake)
-  }
-
-  claim sleepers_are_quiet(layout, after, awake, rule)
-
-  prove every reader in 0..before.size {
-    awake.has(reader)
-      or identical(layout.neighbors(before, reader), layout.neighbors(after, reader))
-  }
 }
