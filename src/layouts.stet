@@ -66,6 +66,10 @@ pub fn Layout.seen_at(self, cells: [Cell], x: Int, y: Int) -> Cell {
 
 // Returns what a place outside the grid shows.
 pub fn Layout.beyond_edge(self, x: Int, y: Int) -> Source<Cell> {
+  claim if @edge is :wrap | :mirror | :nearest {
+    result is :cell(column, row) and @contains(column, row)
+  }
+
   match @edge {
     :wrap => :cell(x.floor_mod(@width), y.floor_mod(@height))
     :mirror => {

@@ -51,3 +51,27 @@ fn forgets_the_bottom(x: Int, y: Int) -> Source<Bool> { :cell(x.floor_mod(2), ma
 test "a custom edge that leads outside is refused before any step" {
   expect drawn(["..", ".."], :custom(forgets_the_bottom)) fails :edge_leads_outside(-1, 2)
 }
+
+test "the longest offset works on a small grid" {
+  far = (1 << 31) - 1
+  offsets: List<Offset> = [Offset { dx: far, dy: -far }]
+  layout = Layout<Text> {
+    width: 3,
+    height: 1,
+    neighborhood: Neighborhood { tiling: :square, offsets },
+    edge: :wrap,
+  }
+
+  var world = Automaton.filled_by(layout, (x, _) => ["a", "b", "c"][x])
+  for _ in 0..2 { world.step(copy_neighbor) }
+  expect world.cells.join(" ") == "c a b"
+}
+
+test "a copy of an automaton goes its own way" {
+  var world = drawn(["...", "###", "..."], :fixed(false))
+  world.step(life)
+  var branch = copy world
+  branch.set(1, 1, false)
+  expect branch.step(life).status == :changing and picture(branch) == ["...", "...", "..."]
+  expect world.step(life).status == :repeating(2)
+}
