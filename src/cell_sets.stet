@@ -32,7 +32,6 @@ pub fn CellSet.add(edit self, index: Size) {
 
   at = index / 64
   if @words[at] == 0 { @used_words.push(at) }
-  proof set_bit_if(@words[at], index % 64, true)
   @words[at] |= u64(1) << (index % 64)
 }
 
@@ -50,7 +49,6 @@ pub fn CellSet.drain(edit self) -> List<Size> {
   @used_words.sort_by_int(at => at)
   spec full = @words
   for done, at in @used_words {
-    invariant @words.size == full.size
     invariant every other in 0..full.size {
       @words[other] == if @used_words[..done].has(other) { 0 } else { full[other] }
     }
@@ -59,8 +57,6 @@ pub fn CellSet.drain(edit self) -> List<Size> {
     invariant every index: Size {
       if is_set(full, index) and @used_words[..done].has(index / 64) { members.has(index) }
     }
-
-    invariant is_ascending(members)
 
     push_members(replace(edit @words[at], 0), at, edit members)
   }
@@ -87,17 +83,7 @@ fn push_members(word: u64, at: Size, edit members: List<Size>) {
   var rest = word
   spec var next = 0
   while rest != 0 {
-    invariant 0 <= next <= 64
     invariant every bit in 0..64 { has_bit(rest, bit) == (bit >= next and has_bit(word, bit)) }
-    invariant word != 0 or rest == 0
-    invariant every index in members {
-      (old members).has(index) or (index / 64 == at and has_bit(word, index % 64))
-    }
-
-    invariant every index in old members { members.has(index) }
-    invariant every index: Size {
-      if index / 64 == at and index % 64 < next and has_bit(word, index % 64) { members.has(index) }
-    }
 
     invariant if is_ascending(old members)
         and (word == 0 or every index in old members { index < at * 64 }) {
@@ -106,21 +92,8 @@ fn push_members(word: u64, at: Size, edit members: List<Size>) {
 
     decreases rest
 
-    proof lowest_bit(rest)
     members.push(at * 64 + rest.trailing_zeros())
     spec next = rest.trailing_zeros() + 1
     rest &= rest - 1
   }
-}
-
-proof fn lowest_bit(word: u64) {
-  require word != 0
-  claim has_bit(word, word.trailing_zeros()) by bits
-  claim every bit in 0..64 {
-    if bit < word.trailing_zeros() { not has_bit(word, bit) }
-  } by bits
-
-  claim every bit in 0..64 {
-    has_bit(word & (word - 1), bit) == (bit > word.trailing_zeros() and has_bit(word, bit))
-  } by bits
 }

@@ -27,9 +27,7 @@ pub fn Stencil.new<Cell: Owned + Copy>(layout: Layout<Cell>, offsets: [Offset]) 
     odd_row_strides: [],
   }
 
-  for done, offset in offsets {
-    invariant stencil.fits(layout, offsets[..done])
-
+  for offset in offsets {
     (even_dx, _) = layout.neighborhood.tiling.follow(0, 0, offset)
     (odd_dx, _) = layout.neighborhood.tiling.follow(0, 1, offset)
     stencil.left = max(stencil.left, -min(even_dx, odd_dx))

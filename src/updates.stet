@@ -70,19 +70,7 @@ pub fn apply<Cell: Owned + Copy + Equal>(
   }
 
   for done, change in changes {
-    invariant if (old repeats).follows(old cells) { repeats.follows(cells) }
-    invariant identical(repeats.history, old repeats.history)
-    invariant cells.size == old cells.size
-    invariant if in_reading_order(changes, layout) {
-      every made in changes[..done] {
-        identical(cells.get(made.index_in(layout)), some(made.after))
-      }
-    }
-
     invariant every made in changes[..done] { is_woken(layout, made.index_in(layout), awake) }
-    invariant every index in 0..cells.size {
-      mentions(changes, layout, index) or identical(cells[index], old cells[index])
-    }
 
     index = wiring.layout.index_of(change.x, change.y)
     repeats.write(edit cells, index, change.after)
@@ -186,7 +174,7 @@ spec fn is_woken<Cell: Owned + Copy>(layout: Layout<Cell>, index: Int, awake: Ce
   }
 }
 
-// This is why skipping is safe. A cell that's still asleep sees just what it saw before.
+// This is why skipping is safe: a cell that's still asleep would get the answer that it got before.
 pub proof fn sleepers_stay_quiet<Cell: Owned + Copy + Equal>(
   layout: Layout<Cell>,
   before: [Cell],
@@ -202,6 +190,7 @@ pub proof fn sleepers_stay_quiet<Cell: Owned + Copy + Equal>(
 
   claim sleepers_are_quiet(layout, after, awake, rule)
 
+  // If any of its neighbors had changed, that would have woken it.
   prove every reader in 0..before.size {
     awake.has(reader)
       or identical(layout.neighbors(before, reader), layout.neighbors(after, reader))

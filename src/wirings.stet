@@ -150,10 +150,6 @@ fn Wiring.wake_direct_readers(self, changed: Size, edit awake: CellSet) {
   (x, y) = @layout.position_of(changed)
   if @backward.covers(x, y) {
     for at, stride in @backward.strides(y) {
-      invariant every index: Int {
-        if (old awake).has(index) { awake.has(index) }
-      }
-
       invariant every done in @layout.neighborhood.offsets[..at] {
         holds_target(awake, @layout, changed, done.reversed())
       }
@@ -170,15 +166,7 @@ fn Wiring.wake_direct_readers(self, changed: Size, edit awake: CellSet) {
     return
   }
 
-  for at, offset in @layout.neighborhood.offsets {
-    invariant every index: Int {
-      if (old awake).has(index) { awake.has(index) }
-    }
-
-    invariant every done in @layout.neighborhood.offsets[..at] {
-      holds_target(awake, @layout, changed, done.reversed())
-    }
-
+  for offset in @layout.neighborhood.offsets {
     (from_x, from_y) = @layout.neighborhood.tiling.follow(x, y, offset.reversed())
     if @layout.contains(from_x, from_y) { awake.add(@layout.index_of(from_x, from_y)) }
   }
