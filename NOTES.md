@@ -4,6 +4,7 @@
 - **May the rule differ from one step to the next?** The spec passes it to each step, so we take it that it may. A step whose rule isn't the last step's revisits every cell, and starts looking for a repeat afresh.
 - **How soon must a repeat be reported?** The spec doesn't say. Reporting it at once would take memory for every past generation, so the report may come late, within the bounds that README.md gives.
 - **Where does a mirror stand?** We put it through the centers of the outermost cells, the one place where it fits hexagons too. The other common reading, in which the outermost cell sees itself, is the `nearest` edge.
+- **Are two values that are `==` the same?** We take them to be, for cells and for a rule's settings, and keep the earlier one. It shows only with values such as 0.0 and -0.0, or two Maps in different orders.
 
 ## Rules that must always hold
 1. Every cell reads only the previous generation, so the order of visits never matters.
@@ -12,3 +13,9 @@
 4. I'm told that the grid has frozen exactly when a step changes nothing.
 5. A repeat is announced only after two whole grids compare equal, and a grid that repeats is always found out.
 6. A quiet area costs nothing: a step revisits only the cells that changed and those that read them.
+
+## Other rules
+- A cell isn't its own neighbor in the built-in neighborhoods. A custom one may list (0, 0), or an offset twice.
+- A look that's longer than the grid wraps or bounces as often as it takes, so on a small grid a cell may see itself, or one neighbor twice.
+- A step counts as a generation even if it changes nothing, and an edit doesn't.
+- A copy of an automaton is independent of the original, and remembers the same past.

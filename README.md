@@ -21,7 +21,7 @@ fn main() {
     report = world.step(life)
     for change in report.changes { Console.print("({change.x}, {change.y}) is {change.after}") }
     if report.status is not :changing {
-      Console.print("{report.status}")  // This blinker ends with :repeating(2).
+      Console.print("{report.status}")  // For this blinker, that's repeating(2).
       break
     }
   }
@@ -43,7 +43,7 @@ demo/main.stet is a longer program, with a forest fire on hexagons.
 
 **Cells** can be of any type that can be copied and compared with `==`, and values that are equal count as the same. So a cell whose next state equals its current one is left alone, even if that's 0.0 against -0.0. A NaN equals nothing, so a grid that holds one never freezes or repeats.
 
-**Rules** are named functions and not closures, which keeps them pure. Pass a setting as in `world.step(burn(_, _, burn_time))`. The rule or its settings may differ from one step to the next, and that step then visits every cell. For randomness, or behavior that depends on the place, keep a seed or the terrain in the cell.
+**Rules** are named functions and not closures, which keeps them pure. Pass a setting as in `world.step(burn(_, _, burn_time))`. The rule or its settings may differ from one step to the next, and that step then visits every cell. Settings are compared with `==`, and if they're equal, the earlier ones stay in force. For randomness, or behavior that depends on the place, keep a seed or the terrain in the cell.
 
 **Neighborhoods** are `Neighborhood.moore(radius)`, `von_neumann(radius)` and `hexagonal(radius)`, which give a rule its neighbors in reading order. The radius defaults to 1. For your own, list the offsets in the order that you want, as in `Neighborhood { tiling: :square, offsets: [Offset { dx: -1, dy: 0 }, Offset { dx: 1, dy: 0 }] }`.
 
@@ -79,6 +79,15 @@ The first step visits every cell. After that, a step visits only the cells that 
 
 An automaton holds three copies of the grid and under 3 more bytes a cell, plus an index for each look that crosses the edge. A step also needs an index for each cell that it visits. Neighbors are copied for the rule, so wrap a large cell in `Frozen`. A side can be from 1 to 2^31 - 1 cells.
 
-## What's tested
+## What's proved, and what's tested
 
-Random layouts, rules and edits are run beside a slow model that updates every cell and remembers every grid, comparing the cells, the changes and the status.
+These are proved, for grids of Ints under any rule and any edge, and for the demo's cells and rules. They assume that the rule returns, and doesn't panic.
+
+- After a step, every cell is what the rule makes of it and its neighbors in the previous generation, whether it was visited or skipped. That holds after edits and changes of rule too.
+- The changes are exactly the cells that changed, each once and in reading order, with their old and new states.
+- The status is `:frozen` exactly when nothing changed.
+- If it's `:repeating(period)`, two whole grids that many steps apart were equal, with no edit or change of rule since the first.
+- `set` changes no cell but its own, and fails exactly when that's outside the grid.
+- Wrapping, mirrored and nearest edges always show a cell of the grid.
+
+The rest is only tested: which cell an offset or an edge leads to, filling a grid and `get`, that quiet cells are really skipped, and that a repeat is found in time and with its shortest period. The main test runs random layouts, rules and edits beside a slow model that updates every cell and remembers every grid. Indexes and arithmetic that aren't proved safe are checked at run time, and so are the ranges of sides and offsets, which panic if they're broken.
