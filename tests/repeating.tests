@@ -55,16 +55,50 @@ fn count(cell: Int, _neighbors: [Int], start: Int, period: Int) -> Int {
   if cell + 1 == start + period { start } else { cell + 1 }
 }
 
-test "a cycle is found in time with its exact period, wherever it starts" {
-  start = each(0, 1, 31, 32, 33, 64, 65, 192, 193, 1000)
-  period = each(2, 3, 31, 32, 33, 64, 65, 128, 129, 1025)
-  var world = counter()
+// The counter has to be at 0. The deadline is counted from there, whatever came before.
+fn expect_cycle_in_time(edit world: Automaton<Int>, start: Int, period: Int) {
+  first_generation = world.generation
   (status, generation) = settle(edit world, count(_, _, start, period))
   first_repeat = start + period
   expect status == :repeating(period)
   expect first_repeat
-    <= generation
+    <= generation - first_generation
     <= if period <= 32 { first_repeat + 31 } else { 3 * first_repeat }
+}
+
+test "a cycle is found in time with its exact period, wherever it starts" {
+  start = each(0, 1, 31, 32, 33, 64, 65, 192, 193, 1000)
+  period = each(2, 3, 31, 32, 33, 64, 65, 128, 129, 1025)
+  var world = counter()
+  expect_cycle_in_time(edit world, start, period)
+}
+
+// The search keeps a grid for longer and longer as a run goes on, and has to begin again short.
+test "a cycle is found just as soon after a long run and an edit" {
+  (start, period, run) = (each(0, 1, 65), each(2, 32, 33, 65), each(31, 64, 200, 4100))
+  var world = counter()
+  for _ in 0..run { world.step(count(_, _, start, period)) }
+  for cell in [-1, 0] { world.set(0, 0, cell) }
+  expect_cycle_in_time(edit world, start, period)
+}
+
+test "a cycle is found just as soon after a long run under another rule" {
+  (start, period, run) = (each(0, 1, 65), each(2, 32, 33, 65), each(31, 64, 200, 4100))
+
+  // The first rule either leaves the counter frozen at 0, or brings it there with no repeat.
+  amount = each(0, 1)
+  var world = counter()
+  world.set(0, 0, -run * amount)
+  for _ in 0..run { world.step(add(_, _, amount)) }
+  expect_cycle_in_time(edit world, start, period)
+}
+
+test "an edit that changes nothing, or is refused, doesn't put off the report" {
+  var world = drawn(["...", "###", "..."], :fixed(false))
+  world.step(life)
+  world.set(1, 1, true)
+  expect world.set(3, 0, true) fails _
+  expect world.step(life).status == :repeating(2)
 }
 
 fn keep(cell: F64, _neighbors: [F64]) -> F64 { cell }
