@@ -5,6 +5,10 @@
 pub type CellSet { words: List<u64>, used_words: List<Size> }
   claim every at in 0..@words.size { @words[at] == 0 or @used_words.has(at) }
 
+  // Draining takes time for each listed word, so none may be listed needlessly or twice.
+  claim every at in @used_words { at < @words.size and @words[at] != 0 }
+  claim @used_words.size == @words.count(word => word != 0)
+
 pub spec fn CellSet.has(self, index: Int) -> Bool {
   opaque
 

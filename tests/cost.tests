@@ -1,0 +1,61 @@
+// A quiet area costs nothing. A report's `visited` only counts runs of the rule, so these tests
+// count all the work that's done, in the test runner's own steps, which no machine's speed affects.
+import automata { Automaton, Layout, Neighborhood, Side }
+import runtime
+import ./helpers { life }
+
+fn work_of<E>(action: fn() fails E) -> Int fails E {
+  before = work_so_far()
+  action()
+  work_so_far() - before
+}
+
+fn work_so_far() -> Int {
+  runtime.read(:test_steps) else panic("the test runner counts steps")
+}
+
+const blinker = [(3, 4), (4, 4), (5, 4)]
+const glider = [(4, 3), (5, 4), (3, 5), (4, 5), (5, 5)]
+
+// Returns a torus that's past its first step, which has to visit every cell.
+fn started(side: Side, living: [(Int, Int)]) -> Automaton<Bool> {
+  neighborhood = Neighborhood.moore()
+  layout = Layout<Bool> { width: side, height: side, neighborhood, edge: :wrap }
+  var world = Automaton.filled_by(layout, (x, y) => living.has((x, y)))
+  world.step(life)
+  world
+}
+
+fn work_of_steps(edit world: Automaton<Bool>, count: Int) -> Int {
+  work_of(() => {
+    for _ in 0..count { world.step(life) }
+  })
+}
+
+// Both widths are whole words of cells, so the grids differ only in how much is quiet. The steps
+// are enough for both saved grids to be retaken, and too few for the glider to reach an edge.
+test "a glider takes the same work on a large grid as on a small one" {
+  var small = started(64, glider), large = started(256, glider)
+  work = work_of_steps(edit small, 200)
+  expect work > 0 and work_of_steps(edit large, 200) == work
+}
+
+test "a step takes no more work late in a run than early on" {
+  var world = started(16, each(blinker[..], glider[..], []))
+
+  // By then the repeat has been found, which takes one comparison of whole grids.
+  _ = work_of_steps(edit world, 128)
+  early = work_of_steps(edit world, 128)
+  _ = work_of_steps(edit world, 1024)
+  expect work_of_steps(edit world, 128) <= early + early / 10
+}
+
+test "a grid that was busy and has died out takes no more work than one that never was" {
+  scattered = List.filled_by(100, index => (index % 10 * 3, index / 10 * 3))
+  var dead = started(32, scattered), empty = started(32, [])
+
+  // By then both saved grids have caught up.
+  _ = work_of_steps(edit dead, 64)
+  _ = work_of_steps(edit empty, 64)
+  expect work_of_steps(edit dead, 200) == work_of_steps(edit empty, 200)
+}
