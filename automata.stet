@@ -154,7 +154,7 @@ pub fn Automaton.step(edit self, take rule: Rule<Cell>) -> ignorable Report<Cell
   proof sleepers_stay_quiet(@wiring.layout, old @cells, @cells, @awake, in_force)
   @last_rule = in_force
   @generation += 1
-  @repeats.note_step(@cells)
+  @repeats.note_step(@cells, is_frozen: changes.is_empty())
   Report { status: status_of(changes.size, @repeats.period), changes, visited: due.size }
 }
 

@@ -20,11 +20,12 @@ pub type RepeatFinder<Cell: Owned + Copy + Equal> {
 
 // Two whole grids that are this many steps apart are equal.
 pub spec fn has_repeat<Cell: Owned + Copy + Equal>(history: [List<Cell>], steps: Int) -> Bool {
-  steps > 0 and any later in steps..history.size {
-    earlier = history[later - steps]
-    earlier.size == history[later].size
-      and every index, cell in earlier { cell == history[later][index] }
-  }
+  steps > 0
+    and any later in steps..history.size { are_equal(history[later - steps], history[later]) }
+}
+
+spec fn are_equal<Cell: Owned + Copy + Equal>(earlier: [Cell], later: [Cell]) -> Bool {
+  earlier.size == later.size and every index, cell in earlier { cell == later[index] }
 }
 
 // The finder has been told of every write that led to this grid, and all that it holds is true of
@@ -69,15 +70,22 @@ pub fn RepeatFinder.restart(edit self, cells: [Cell]) {
 }
 
 // Looks at the grid that a step has made. A period that's been found stands until a restart.
-pub fn RepeatFinder.note_step(edit self, cells: [Cell]) {
-  claim if (old self).follows(cells) { @follows(cells) }
+pub fn RepeatFinder.note_step(edit self, cells: [Cell], is_frozen: Bool) {
+  spec is_as_told = not is_frozen or (old @history.last() is some(last) and are_equal(last, cells))
+  claim if (old self).follows(cells) and is_as_told { @follows(cells) }
   claim identical(@history, old @history + [cells])
 
   @history = proof_only(@history + [cells])
   @recent.age += 1
   @distant.age += 1
+
+  // A frozen grid needs no comparison, which would cost a whole grid's time after every edit.
   if @period is none {
-    @period = @recent.age_if_equal(cells) else @distant.age_if_equal(cells)
+    @period = if is_frozen {
+      1
+    } else {
+      @recent.age_if_equal(cells) else @distant.age_if_equal(cells)
+    }
   }
 
   if @recent.age == short_period { @recent.retake(cells) }

@@ -59,3 +59,21 @@ test "a grid that was busy and has died out takes no more work than one that nev
   _ = work_of_steps(edit empty, 64)
   expect work_of_steps(edit dead, 200) == work_of_steps(edit empty, 200)
 }
+
+fn keep(is_alive: Bool, _neighbors: [Bool]) -> Bool { is_alive }
+
+// As when a player builds a wall, one block for each frame.
+fn work_of_building(side: Side) -> Int {
+  var world = started(side, [])
+  world.step(keep)
+  work_of(() => {
+    for x in 2..12 {
+      world.set(x, 5, true)
+      world.step(keep)
+    }
+  })
+}
+
+test "an edit that leaves the grid frozen takes the same work on a large grid as on a small one" {
+  expect work_of_building(256) == work_of_building(64)
+}
