@@ -8,7 +8,7 @@ pub module
 import ./src/cell_sets { CellSet }
 import ./src/layouts
 import ./src/neighborhoods
-import ./src/repeats { RepeatFinder, has_repeat }
+import ./src/repeats { RepeatFinder, has_no_overdue_cycle, has_repeat }
 import ./src/updates { lists_changes, outcome, sleepers_are_quiet, sleepers_stay_quiet }
 import ./src/wirings { Wiring }
 
@@ -130,8 +130,10 @@ pub fn Automaton.step(edit self, take rule: Rule<Cell>) -> ignorable Report<Cell
   claim (result.status is :frozen) == result.changes.is_empty()
   claim identical(@layout(), (old self).layout()) and @generation == old @generation + 1
 
-  // A repeat is between two grids that this rule made one from the other, with no edits.
+  // A repeat is between two grids that this rule made one from the other, with no edits, and
+  // it's reported in time.
   claim if result.status is :repeating(steps) { has_repeat(@repeats.history, steps) }
+  claim if result.status is :changing { has_no_overdue_cycle(@repeats.history) }
   claim identical(
     @repeats.history,
     (if old @last_rule == old rule { old @repeats.history } else { [old @cells] }) + [@cells],

@@ -18,26 +18,6 @@ pub type RepeatFinder<Cell: Owned + Copy + Equal> {
   pub readonly history: ProofOnly<List<List<Cell>>>,
 }
 
-// Two whole grids that are this many steps apart are equal.
-pub spec fn has_repeat<Cell: Owned + Copy + Equal>(history: [List<Cell>], steps: Int) -> Bool {
-  steps > 0
-    and any later in steps..history.size { are_equal(history[later - steps], history[later]) }
-}
-
-spec fn are_equal<Cell: Owned + Copy + Equal>(earlier: [Cell], later: [Cell]) -> Bool {
-  earlier.size == later.size and every index, cell in earlier { cell == later[index] }
-}
-
-// The finder has been told of every write that led to this grid, and all that it holds is true of
-// its history.
-pub spec fn RepeatFinder.follows(self, cells: [Cell]) -> Bool {
-  @recent.follows(cells)
-    and @distant.follows(cells)
-    and @recent.is_from(@history)
-    and @distant.is_from(@history)
-    and if @period is some(steps) { has_repeat(@history, steps) } else { true }
-}
-
 pub fn RepeatFinder.new(cells: [Cell]) -> RepeatFinder<Cell> {
   claim result.follows(cells) and identical(result.history, [cells])
 
@@ -74,6 +54,7 @@ pub fn RepeatFinder.note_step(edit self, cells: [Cell], is_frozen: Bool) {
   spec is_as_told = not is_frozen or (old @history.last() is some(last) and are_equal(last, cells))
   claim if (old self).follows(cells) and is_as_told { @follows(cells) }
   claim identical(@history, old @history + [cells])
+  claim if (old self).follows(cells) and @period is none { has_no_overdue_cycle(@history) }
 
   @history = proof_only(@history + [cells])
   @recent.age += 1
@@ -104,6 +85,8 @@ type Snapshot<Cell: Owned + Copy + Equal> {
   differs: List<Bool>,
   differing_count: Size = 0,
 }
+  claim @differing_count == @differs.count(differs => differs)
+  claim every index, differs in @differs { not differs or @written.has(index) }
 
 fn Snapshot.new(cells: [Cell]) -> Snapshot<Cell> {
   Snapshot { cells, written: CellSet(cells.size), differs: List.filled(cells.size, false) }
@@ -117,7 +100,7 @@ fn Snapshot.note_write(edit self, index: Size, cell: Cell) {
 }
 
 fn Snapshot.retake(edit self, cells: [Cell]) {
-  claim if (old self).follows(cells) { identical(@cells, cells) }
+  claim if (old self).follows(cells) { identical(@cells, cells) and @follows(cells) }
   claim @age == 0
 
   written = @written.drain()
@@ -138,12 +121,104 @@ fn Snapshot.retake(edit self, cells: [Cell]) {
 
 // The count only saves time. It's the comparison of the whole grids that decides.
 fn Snapshot.age_if_equal(self, cells: [Cell]) -> Int? {
+  claim if @follows(cells) {
+    result == if are_equal(@cells, cells) { some(@age) } else { none }
+  }
+
   if @differing_count == 0 and @cells == cells { @age } else { none }
 }
 
+// The claims here and in automata.stet are written in terms of these definitions.
+
+// Two whole grids that are this many steps apart are equal, and none between them equals the first.
+pub spec fn has_repeat<Cell: Owned + Copy + Equal>(history: [List<Cell>], steps: Int) -> Bool {
+  steps > 0 and any later in steps..history.size {
+    are_equal(history[later - steps], history[later])
+      and is_unmatched(history, later - steps, later)
+  }
+}
+
+// No cycle has gone on for so long that the README says it's been reported. The numbers are the
+// README's, and deliberately not `short_period`.
+pub spec fn has_no_overdue_cycle<Cell: Owned + Copy + Equal>(history: [List<Cell>]) -> Bool {
+  every start: Size {
+    every period: Size {
+      first_repeat = start + period
+      deadline = if period <= 32 { first_repeat + 31 } else { 3 * first_repeat }
+      if cycles(history, start, period) { history.size - 1 < deadline }
+    }
+  }
+}
+
+// From `start` on, each grid has come back after `period` steps, as far as the history goes.
+spec fn cycles<Cell: Owned + Copy + Equal>(
+  history: [List<Cell>],
+  start: Size,
+  period: Size,
+) -> Bool {
+  period > 0 and every later in start + period..history.size {
+    are_equal(history[later - period], history[later])
+  }
+}
+
+// The grid at `first` doesn't come back before `end`.
+spec fn is_unmatched<Cell: Owned + Copy + Equal>(
+  history: [List<Cell>],
+  first: Int,
+  end: Int,
+) -> Bool {
+  require 0 <= first < end <= history.size
+
+  every later in first + 1..end { not are_equal(history[first], history[later]) }
+}
+
+spec fn are_equal<Cell: Owned + Copy + Equal>(earlier: [Cell], later: [Cell]) -> Bool {
+  earlier.size == later.size and every index, cell in earlier { cell == later[index] }
+}
+
+// The finder has been told of every write that led to this grid, and all that it holds is true of
+// its history.
+pub spec fn RepeatFinder.follows(self, cells: [Cell]) -> Bool {
+  @recent.follows(cells) and @distant.follows(cells) and @fits_history()
+}
+
+// Until a period is found, neither snapshot has matched, and nor did the one that each replaced.
+spec fn RepeatFinder.fits_history(self) -> Bool {
+  recent_at = @history.size - 1 - @recent.age
+  distant_at = @history.size - 1 - @distant.age
+  @recent.is_from(@history)
+    and @distant.is_from(@history)
+    and @recent.age < short_period
+    and @distant.age < @distant_lifetime
+    and @distant_lifetime == distant_at + 2 * short_period
+    and if @period is some(steps) {
+      has_repeat(@history, steps)
+    } else {
+      is_unmatched(@history, recent_at, @history.size)
+        and is_unmatched(@history, distant_at, @history.size)
+        and rules_out(@history, recent_at - short_period, short_period)
+        and rules_out(@history, @distant_lifetime / 2 - 2 * short_period, @distant_lifetime / 2)
+    }
+}
+
+// No cycle of up to `lifetime` steps had begun by the grid at `taken`. That's what a snapshot has
+// shown, once it's been given up without a match.
+spec fn rules_out<Cell: Owned + Copy + Equal>(
+  history: [List<Cell>],
+  taken: Int,
+  lifetime: Int,
+) -> Bool {
+  every start: Size {
+    every period: Size {
+      if start <= taken and period <= lifetime { not cycles(history, start, period) }
+    }
+  }
+}
+
 spec fn Snapshot.follows(self, cells: [Cell]) -> Bool {
-  @cells.size == cells.size and every index in 0..cells.size {
-    @written.has(index) or identical(@cells[index], cells[index])
+  @cells.size == @differs.size == cells.size and every index in 0..cells.size {
+    (@written.has(index) or identical(@cells[index], cells[index]))
+      and (not @differs[index] or @cells[index] != cells[index])
   }
 }
 
