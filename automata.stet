@@ -139,16 +139,7 @@ pub fn Automaton.step(edit self, take rule: Rule<Cell>) -> ignorable Report<Cell
     (if old @last_rule == old rule { old @repeats.history } else { [old @cells] }) + [@cells],
   )
 
-  // The last rule is taken out until the step is done, so that if this one panics and the program
-  // goes on, the next step visits every cell.
-  var in_force = rule, due = @awake.drain()
-  if @last_rule.take() is some(last) and last == in_force {
-    in_force = last
-  } else {
-    // An area that was quiet under one rule needn't be under another.
-    due = List.filled_by(@cells.size, index => index)
-    @repeats.restart(@cells)
-  }
+  (in_force, due) = @begin_step(rule)
 
   // Nothing is written until every cell has been read.
   changes = updates.changes_among(due, @wiring, @cells, in_force)
@@ -158,6 +149,21 @@ pub fn Automaton.step(edit self, take rule: Rule<Cell>) -> ignorable Report<Cell
   @generation += 1
   @repeats.note_step(@cells, is_frozen: changes.is_empty())
   Report { status: status_of(changes.size, @repeats.period), changes, visited: due.size }
+}
+
+// Returns the rule to run and the cells to run it on. If the rule panics, the automaton is left as
+// this leaves it, so this is a method of its own, which has to keep the type's claims.
+fn Automaton.begin_step(edit self, take rule: Rule<Cell>) -> (Rule<Cell>, List<Size>) {
+  claim identical(@cells, old @cells) and @generation == old @generation
+
+  // The last rule is taken out until the step is done, so that if it never is, the next step visits
+  // every cell.
+  awake = @awake.drain()
+  if @last_rule.take() is some(last) and last == rule { return (last, awake) }
+
+  // An area that was quiet under one rule needn't be under another.
+  @repeats.restart(@cells)
+  (rule, List.filled_by(@cells.size, index => index))
 }
 
 fn status_of(change_count: Size, period: Int?) -> Status {
