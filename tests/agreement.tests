@@ -11,27 +11,51 @@ fn scrambled(x: Int, y: Int, width: Int, height: Int) -> Source<Int> {
   :cell((3 * x + 7 * y).floor_mod(width), (5 * x - y).floor_mod(height))
 }
 
-fn random_layout(edit rng: random.Rng) -> Layout<Int> {
-  width = 1 + rng.below(13)
-  var height = 1 + rng.below(13)
-  tiling = Tiling.all[rng.below(2)]
-  edge: Edge<Int> = match rng.below(5) {
+fn random_edge(edit rng: random.Rng, width: Int, height: Int) -> Edge<Int> {
+  match rng.below(5) {
     0 => :wrap
     1 => :mirror
     2 => :nearest
     3 => :fixed(rng.below(2))
     else => :custom(scrambled(_, _, width, height))
   }
+}
 
-  if tiling is :hexagonal and edge is :wrap { height = height.round_up(2) }
-
-  // The offsets may be lopsided, repeated, zero, or longer than the grid.
+// The offsets may be lopsided, repeated, zero, or longer than the grid.
+fn random_offsets(edit rng: random.Rng, most: Int) -> List<Offset> {
   reach = [1, 2, 11][rng.below(3)]
-  offsets = List.filled_by(rng.below(6), _ => {
+  List.filled_by(rng.below(most + 1), _ => {
     Offset { dx: rng.below(2 * reach + 1) - reach, dy: rng.below(2 * reach + 1) - reach }
   })
+}
 
+fn small_layout(edit rng: random.Rng) -> Layout<Int> {
+  width = 1 + rng.below(13)
+  var height = 1 + rng.below(13)
+  tiling = Tiling.all[rng.below(2)]
+  edge = random_edge(edit rng, width, height)
+  if tiling is :hexagonal and edge is :wrap { height = height.round_up(2) }
+  offsets = random_offsets(edit rng, 5)
   Layout { width, height, neighborhood: Neighborhood { tiling, offsets }, edge }
+}
+
+// The package keeps cells in words of 64, so the widths fall on both sides of that and its double.
+fn large_layout(edit rng: random.Rng, take neighborhood: Neighborhood) -> Layout<Int> {
+  shapes = [
+    (63, 17),
+    (64, 16),
+    (65, 15),
+    (129, 9),
+    (33, 35),
+    (9, 131),
+    (300, 2),
+    (1, 300),
+    (90, 70),
+  ]
+  (width, rows) = shapes[rng.below(shapes.size)]
+  edge = random_edge(edit rng, width, rows)
+  height = if neighborhood.tiling is :hexagonal and edge is :wrap { rows.round_up(2) } else { rows }
+  Layout { width, height, neighborhood, edge }
 }
 
 // Each neighbor has its own weight, so a wrong order shows.
@@ -70,10 +94,9 @@ fn differences(before: Model, after: Model) -> List<Change<Int>> {
 }
 
 // Starts from a nearly empty grid, so that there are quiet areas to get wrong.
-fn random_model(edit rng: random.Rng) -> Model {
-  layout = random_layout(edit rng)
+fn random_model(edit rng: random.Rng, take layout: Layout<Int>, sparseness: Int) -> Model {
   rows = List.filled_by(layout.height, _ => {
-    List.filled_by(layout.width, _ => if rng.below(10) == 0 { 1 + rng.below(3) } else { 0 })
+    List.filled_by(layout.width, _ => if rng.below(sparseness) == 0 { 1 + rng.below(3) } else { 0 })
   })
 
   Model { layout, rows }
@@ -102,14 +125,16 @@ fn History.allows(self, status: Status) -> Bool {
 }
 
 // Before each step, there's a new rule with a chance of 1 in `calm`, and likewise some edits.
-fn run_beside_model(seed: Int, steps: Int, calm: Int) {
-  var rng = random.new(seed)
-  var model = random_model(edit rng), rule = random_rule(edit rng), history = History(model)
+fn run_beside_model(edit rng: random.Rng, take start: Model, steps: Int, calm: Int) {
+  var model = start, rule = random_rule(edit rng), history = History(model)
   var world = Automaton.filled_by(model.layout, (x, y) => model.rows[y][x])
+
+  // The cells that have changed since the last step began, or none if this rule is yet to be tried.
+  var stirred: Set<(Int, Int)>? = none
   for _ in 0..steps {
     if rng.below(calm) == 0 {
       next_rule = random_rule(edit rng)
-      if next_rule != rule { history = History(model) }
+      if next_rule != rule { (history, stirred) = (History(model), none) }
       rule = next_rule
     }
 
@@ -117,7 +142,10 @@ fn run_beside_model(seed: Int, steps: Int, calm: Int) {
     for _ in 0..edit_count {
       (x, y, cell) = (rng.below(model.layout.width), rng.below(model.layout.height), rng.below(4))
       world.set(x, y, cell)
-      if replace(edit model.rows[y][x], cell) != cell { history = History(model) }
+      if replace(edit model.rows[y][x], cell) != cell {
+        history = History(model)
+        if edit stirred is some(places) { places.add((x, y)) }
+      }
     }
 
     before = copy model
@@ -126,13 +154,50 @@ fn run_beside_model(seed: Int, steps: Int, calm: Int) {
     report = world.step(rule)
     expect world.cells == model.cells() and report.changes == differences(before, model)
     expect history.allows(report.status)
+    expect report.visited
+      == if stirred is some(places) { model.count_affected_by(places) } else { world.cells.size }
+    stirred = Set.of(report.changes.map(change => (change.x, change.y)))
   }
 }
 
+fn run_small(seed: Int, steps: Int, calm: Int) {
+  var rng = random.new(seed)
+  model = random_model(edit rng, small_layout(edit rng), sparseness: 10)
+  run_beside_model(edit rng, model, steps, calm)
+}
+
 test "every step agrees with the model, through edits and new rules" {
-  run_beside_model(each(0..600), steps: 40, calm: 5)
+  run_small(each(0..600), steps: 40, calm: 5)
 }
 
 test "long runs that are seldom disturbed agree with the model" {
-  run_beside_model(each(1000..1150), steps: 400, calm: 500)
+  run_small(each(1000..1150), steps: 400, calm: 500)
+}
+
+// The seeds above never change, so this is the test that `stet test --for` explores with.
+test "a run from any seed agrees with the model" (seed: Int) {
+  run_small(seed, steps: 80, calm: 20)
+}
+
+fn run_large(edit rng: random.Rng, take neighborhood: Neighborhood) {
+  model = random_model(edit rng, large_layout(edit rng, neighborhood), sparseness: 150)
+  run_beside_model(edit rng, model, steps: 20, calm: 6)
+}
+
+test "large grids with the built-in neighborhoods agree with the model" {
+  radius = each(1..=3)
+  neighborhoods = [
+    Neighborhood.moore(radius),
+    Neighborhood.von_neumann(radius),
+    Neighborhood.hexagonal(radius),
+  ]
+  kind = each(0..3)
+  var rng = random.new(100 * radius + 10 * kind + each(0..8))
+  run_large(edit rng, neighborhoods[kind])
+}
+
+test "large grids with many offsets agree with the model" {
+  var rng = random.new(each(2000..2040))
+  tiling = Tiling.all[rng.below(2)]
+  run_large(edit rng, Neighborhood { tiling, offsets: random_offsets(edit rng, 24) })
 }

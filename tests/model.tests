@@ -1,6 +1,6 @@
 // A slow automaton that updates every cell in every step. It's written from the spec and the
 // README, and calls none of the package's code.
-import automata { Layout, Offset, Rule }
+import automata { Layout, Offset, Rule, Source }
 
 pub data Model { layout: Layout<Int>, rows: List<List<Int>> }
 
@@ -14,7 +14,30 @@ pub fn Model.step(edit self, take rule: Rule<Int>) {
   })
 }
 
+// Counts the cells that are at one of these places, or that read one.
+pub fn Model.count_affected_by(self, places: Set<(Int, Int)>) -> Int {
+  var count = 0
+  for y in 0..@layout.height {
+    for x in 0..@layout.width {
+      is_affected = places.has((x, y)) or @layout.neighborhood.offsets.any(offset => {
+        @source(x, y, offset) is :cell(column, row) and places.has((column, row))
+      })
+
+      if is_affected { count += 1 }
+    }
+  }
+
+  count
+}
+
 fn Model.neighbor(self, x: Int, y: Int, offset: Offset) -> Int {
+  match @source(x, y, offset) {
+    :cell(column, row) => @rows[row][column]
+    :value(value) => value
+  }
+}
+
+fn Model.source(self, x: Int, y: Int, offset: Offset) -> Source<Int> {
   var column = x + offset.dx, row = y
   is_hexagonal = @layout.neighborhood.tiling is :hexagonal
 
@@ -32,24 +55,22 @@ fn Model.neighbor(self, x: Int, y: Int, offset: Offset) -> Int {
   @shown_at(column, row)
 }
 
-fn Model.shown_at(self, x: Int, y: Int) -> Int {
+fn Model.shown_at(self, x: Int, y: Int) -> Source<Int> {
   (width, height) = (@layout.width, @layout.height)
-  if 0 <= x < width and 0 <= y < height { return @rows[y][x] }
+  if 0 <= x < width and 0 <= y < height { return :cell(x, y) }
   match @layout.edge {
-    :wrap => @rows[wrapped(y, height)][wrapped(x, width)]
-    :nearest => @rows[max(0, min(y, height - 1))][max(0, min(x, width - 1))]
-    :fixed(value) => value
+    :wrap => :cell(wrapped(x, width), wrapped(y, height))
+    :nearest => :cell(max(0, min(x, width - 1)), max(0, min(y, height - 1)))
+    :fixed(value) => :value(value)
     :mirror => {
-      row = @rows[bounced(y, height - 1)]
-      match @layout.neighborhood.tiling {
-        :square => row[bounced(x, width - 1)]
-        :hexagonal => row[bounced(2 * x + Int(is_odd(y)), 2 * width - 1) / 2]
+      column = match @layout.neighborhood.tiling {
+        :square => bounced(x, width - 1)
+        :hexagonal => bounced(2 * x + Int(is_odd(y)), 2 * width - 1) / 2
       }
+
+      :cell(column, bounced(y, height - 1))
     }
-    :custom(source_of) => match source_of(x, y) {
-      :cell(column, row) => @rows[row][column]
-      :value(value) => value
-    }
+    :custom(source_of) => source_of(x, y)
   }
 }
 
