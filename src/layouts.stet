@@ -1,6 +1,6 @@
 // A grid's size and edge, which decide what a cell sees when it looks at any place.
 
-import ./neighborhoods { Neighborhood, Offset, Tiling, max_side }
+import ./neighborhoods { Neighborhood, Offset, Tiling, half_cells, max_side }
 
 pub type Side = Int where 1 <= it <= max_side
 
@@ -67,8 +67,29 @@ pub fn Layout.seen_at(self, cells: [Cell], x: Int, y: Int) -> Cell {
 // Returns what a place outside the grid shows.
 pub fn Layout.beyond_edge(self, x: Int, y: Int) -> Source<Cell> {
   claim if @edge is :wrap | :mirror | :nearest {
-    result is :cell(column, row) and @contains(column, row)
+    result is :cell(column, row) and 0 <= column < @width and 0 <= row < @height
   }
+
+  claim if @edge is :wrap and result is :cell(column, row) {
+    (x - column) % @width == 0 and (y - row) % @height == 0
+  }
+
+  claim if @edge is :mirror and result is :cell(column, row) {
+    is_mirror_image(row, y, @height - 1) and match @neighborhood.tiling {
+      :square => is_mirror_image(column, x, @width - 1)
+
+      // A single row has no odd row for a center to land in.
+      :hexagonal =>
+        @height == 1 or is_mirror_image(half_cells(column, row), half_cells(x, y), 2 * @width - 1)
+    }
+  }
+
+  claim if @edge is :nearest and result is :cell(column, row) {
+    is_closest(column, x, @width) and is_closest(row, y, @height)
+  }
+
+  claim if @edge is :fixed(value) { result is :value(shown) and identical(shown, value) }
+  claim if @edge is :custom(source_of) { identical(result, source_of(x, y)) }
 
   match @edge {
     :wrap => :cell(x.floor_mod(@width), y.floor_mod(@height))
@@ -92,9 +113,22 @@ fn mirrored_column(tiling: Tiling, x: Int, y: Int, width: Side) -> Int {
 
 // Bounces a coordinate between mirrors at 0 and at `last`, until it lands between them.
 fn reflect(coordinate: Int, last: Size) -> Int {
+  claim 0 <= result <= last and is_mirror_image(result, coordinate, last)
+  claim last == 0 or result.floor_mod(2) == coordinate.floor_mod(2)
+
   if last == 0 { return 0 }
   phase = coordinate.floor_mod(2 * last)
   if phase <= last { phase } else { 2 * last - phase }
+}
+
+// Mirrors at 0 and at `last` show a coordinate again every 2 * last, both forward and reversed.
+spec fn is_mirror_image(image: Int, coordinate: Int, last: Int) -> Bool {
+  if last <= 0 { return image == 0 }
+  (coordinate - image) % (2 * last) == 0 or (coordinate + image) % (2 * last) == 0
+}
+
+spec fn is_closest(found: Int, coordinate: Int, size: Int) -> Bool {
+  every other in 0..size { (found - coordinate).abs() <= (other - coordinate).abs() }
 }
 
 // The definitions below say, for the proofs, what it is for one cell to read another.
