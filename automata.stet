@@ -70,6 +70,10 @@ pub type Automaton<Cell: Owned + Copy + Equal> {
 
 // Returns a grid whose cells are all the same.
 pub fn Automaton.new(take layout: Layout<Cell>, cell: Cell) -> Automaton<Cell> fails LayoutError {
+  claim if succeeds {
+    every filled in result.cells { identical(filled, cell) }
+  }
+
   Automaton.filled_by(layout, (_, _) => cell)
 }
 
@@ -78,6 +82,16 @@ pub fn Automaton.filled_by(
   take layout: Layout<Cell>,
   cell_at: fn(Int, Int) -> Cell,
 ) -> Automaton<Cell> fails LayoutError {
+  claim if succeeds {
+    identical(result.layout(), old layout) and result.generation == 0
+  }
+
+  claim if succeeds {
+    result.last_rule is none and identical(result.repeats.history, [result.cells])
+  }
+
+  claim fails == not (old layout).is_valid()
+
   wiring = Wiring(layout)
   cells = List.filled_by(layout.cell_count(), index => {
     (x, y) = layout.position_of(index)
@@ -91,18 +105,29 @@ pub fn Automaton.layout(self) -> read Layout<Cell> { @wiring.layout }
 
 // Returns none for a place outside the grid, whatever the edge shows there.
 pub fn Automaton.get(self, x: Int, y: Int) -> read Cell? {
+  claim (result is not none) == (0 <= x < @layout().width and 0 <= y < @layout().height)
+  claim if result is some(cell) { identical(cell, @cells[y * @layout().width + x]) }
+
   if @layout().contains(x, y) { @cells[@layout().index_of(x, y)] } else { none }
 }
 
 // Replaces a cell between steps. Setting it to a value that's equal to its own does nothing.
 pub fn Automaton.set(edit self, x: Int, y: Int, take cell: Cell) fails OutsideGrid {
-  claim fails == not @layout().contains(x, y)
+  claim fails == not (0 <= x < @layout().width and 0 <= y < @layout().height)
   claim every index, before in old @cells {
     is_replaced = succeeds and index == y * @layout().width + x and old cell != before
     identical(@cells[index], if is_replaced { old cell } else { before })
   }
 
-  claim identical(@cells, old @cells) or identical(@repeats.history, [@cells])
+  claim identical(@layout(), (old self).layout()) and @generation == old @generation
+  claim identical(@last_rule, old @last_rule)
+
+  // The search for a repeat starts afresh if a cell has changed, and otherwise carries on.
+  claim if succeeds and old cell != (old @cells)[y * @layout().width + x] {
+    identical(@repeats.history, [@cells])
+  } else {
+    identical(self, old self)
+  }
 
   if not @layout().contains(x, y) { fail OutsideGrid { x, y } }
   index = @layout().index_of(x, y)
@@ -129,6 +154,7 @@ pub fn Automaton.step(edit self, take rule: Rule<Cell>) -> ignorable Report<Cell
   claim lists_changes(result.changes, @layout(), old @cells, used)
   claim (result.status is :frozen) == result.changes.is_empty()
   claim identical(@layout(), (old self).layout()) and @generation == old @generation + 1
+  claim identical(@last_rule, some(used))
 
   // A repeat is between two grids that this rule made one from the other, with no edits, and
   // it's reported in time.

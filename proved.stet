@@ -19,7 +19,22 @@ fn look_up_source(x: Int, y: Int, table: Map<(Int, Int), Source<Int>>) -> Source
 }
 
 pub fn any_grid(layout: Layout<Int>, cells: [Int]) -> Automaton<Int> fails automata.LayoutError {
+  claim if succeeds {
+    every index, cell in result.cells { cell == cells[index] }
+  }
+
   Automaton.filled_by(layout, (x, y) => cells[y * layout.width + x])
 }
 
 pub fn any_step(edit world: Automaton<Int>, take rule: Rule<Int>) { world.step(rule) }
+
+pub fn any_uniform_grid(layout: Layout<Int>, cell: Int) -> Automaton<Int>
+    fails automata.LayoutError {
+  Automaton.new(layout, cell)
+}
+
+pub fn any_look(world: Automaton<Int>, x: Int, y: Int) -> Int? { world.get(x, y) }
+
+pub fn any_edit(edit world: Automaton<Int>, x: Int, y: Int, cell: Int) fails automata.OutsideGrid {
+  world.set(x, y, cell)
+}

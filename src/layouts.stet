@@ -174,3 +174,17 @@ pub spec fn Layout.neighbors(self, cells: [Cell], reader: Int) -> [Cell] {
 
   @neighborhood.offsets.map(offset => @neighbor(cells, reader, offset))
 }
+
+// Hexagons don't wrap at an odd height, and no cell looks through the edge at one that isn't there.
+pub spec fn Layout.is_valid(self) -> Bool {
+  not (@neighborhood.tiling is :hexagonal and @edge is :wrap and @height % 2 != 0)
+    and every reader in 0..@width * @height {
+      every offset in @neighborhood.offsets { @stays_inside(reader, offset) }
+    }
+}
+
+pub spec fn Layout.stays_inside(self, reader: Int, offset: Offset) -> Bool {
+  require 0 <= reader < @width * @height
+
+  if @source(reader, offset) is :cell(x, y) { 0 <= x < @width and 0 <= y < @height } else { true }
+}

@@ -23,7 +23,8 @@ pub type Wiring<Cell: Owned + Copy> {
     }
   }
 
-// If this look reaches a cell through the edge, the reader is in that cell's list.
+// If this look reaches a cell through the edge, the grid has that cell, and its list has the
+// reader.
 spec fn is_listed<Cell: Owned + Copy>(
   edge_readers: Map<Size, List<Size>>,
   layout: Layout<Cell>,
@@ -35,13 +36,15 @@ spec fn is_listed<Cell: Owned + Copy>(
   (to_x, to_y) = layout.target(reader, offset)
   if layout.contains(to_x, to_y) { return true }
   :cell(x, y) = layout.beyond_edge(to_x, to_y) else return true
-  edge_readers.get(y * layout.width + x) is some(readers)
+  layout.contains(x, y)
+    and edge_readers.get(y * layout.width + x) is some(readers)
     and any listed in readers { listed == reader }
 }
 
 // Fails unless every cell can see all of its neighbors.
 pub fn Wiring.new(take layout: Layout<Cell>) -> Wiring<Cell> fails LayoutError {
   claim if succeeds { identical(result.layout, old layout) }
+  claim fails == not (old layout).is_valid()
 
   if layout.has_uneven_seam() { fail :odd_height }
   forward = Stencil(layout, layout.neighborhood.offsets)
@@ -57,6 +60,12 @@ fn find_edge_readers<Cell: Owned + Copy>(
   claim if succeeds and fits {
     every reader in 0..layout.width * layout.height {
       every offset in layout.neighborhood.offsets { is_listed(result, layout, reader, offset) }
+    }
+  }
+
+  claim if fits {
+    succeeds == every reader in 0..layout.width * layout.height {
+      every offset in layout.neighborhood.offsets { layout.stays_inside(reader, offset) }
     }
   }
 

@@ -1,4 +1,6 @@
-import automata { Automaton, Change, Layout, Neighborhood, Offset, OutsideGrid, Source }
+import automata {
+  Automaton, Change, Layout, LayoutError, Neighborhood, Offset, OutsideGrid, Source,
+}
 import ./helpers { drawn, life, picture }
 
 test "a blinker turns, and its changes come in reading order" {
@@ -50,6 +52,33 @@ fn forgets_the_bottom(x: Int, y: Int) -> Source<Bool> { :cell(x.floor_mod(2), ma
 
 test "a custom edge that leads outside is refused before any step" {
   expect drawn(["..", ".."], :custom(forgets_the_bottom)) fails :edge_leads_outside(-1, 2)
+}
+
+fn leads_to(_x: Int, _y: Int, column: Int, row: Int) -> Source<Bool> { :cell(column, row) }
+
+// The first two of these would pass for another cell, if only their index were checked.
+test "a custom edge is refused for a cell just past any side" {
+  (column, row) = each((2, 0), (-1, 1), (0, -1), (1, 2))
+  expect drawn(["..", ".."], :custom(leads_to(_, _, column, row))) fails :edge_leads_outside(-1, -1)
+}
+
+test "a failure's message says what's wrong, and where" {
+  expect "{OutsideGrid { x: 3, y: -1 }}" == "(3, -1) is outside the grid"
+  expect "{LayoutError.odd_height}" == "a hexagonal grid that wraps needs an even height"
+  expect "{LayoutError.edge_leads_outside(-1, 2)}"
+    == "the edge maps (-1, 2) to a cell outside the grid"
+}
+
+test "a grid is filled by one call for each cell, in reading order" {
+  var calls = List<(Int, Int)>()
+  layout = Layout<Int> { width: 3, height: 2, neighborhood: Neighborhood.moore(), edge: :wrap }
+  world = Automaton.filled_by(layout, (x, y) => {
+    calls.push((x, y))
+    calls.size
+  })
+
+  expect calls == [(0, 0), (1, 0), (2, 0), (0, 1), (1, 1), (2, 1)]
+  expect world.cells == [1, 2, 3, 4, 5, 6]
 }
 
 test "the longest offset works on a small grid" {
