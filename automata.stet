@@ -9,7 +9,9 @@ import ./src/cell_sets { CellSet }
 import ./src/layouts
 import ./src/neighborhoods
 import ./src/repeats { RepeatFinder, has_no_overdue_cycle, has_repeat }
-import ./src/updates { lists_changes, outcome, sleepers_are_quiet, sleepers_stay_quiet }
+import ./src/updates {
+  is_near_a_change, lists_changes, outcome, sleepers_are_quiet, sleepers_stay_quiet,
+}
 import ./src/wirings { Wiring }
 
 pub type Tiling = neighborhoods.Tiling
@@ -122,6 +124,13 @@ pub fn Automaton.set(edit self, x: Int, y: Int, take cell: Cell) fails OutsideGr
   claim identical(@layout(), (old self).layout()) and @generation == old @generation
   claim identical(@last_rule, old @last_rule)
 
+  // It wakes no more than its own cell and that cell's readers.
+  claim every index: Int {
+    if @awake.has(index) {
+      (old @awake).has(index) or @layout().is_affected(index, y * @layout().width + x)
+    }
+  }
+
   // The search for a repeat starts afresh if a cell has changed, and otherwise carries on.
   claim if succeeds and old cell != (old @cells)[y * @layout().width + x] {
     identical(@repeats.history, [@cells])
@@ -155,6 +164,16 @@ pub fn Automaton.step(edit self, take rule: Rule<Cell>) -> ignorable Report<Cell
   claim (result.status is :frozen) == result.changes.is_empty()
   claim identical(@layout(), (old self).layout()) and @generation == old @generation + 1
   claim identical(@last_rule, some(used))
+
+  // Under the last step's rule, only the cells that are awake are visited. And only those that
+  // change or read a change are left awake.
+  claim before Wiring.gather(_, _, index, _) {
+    old @last_rule != old rule or (old @awake).has(index)
+  }
+
+  claim every index: Int {
+    if @awake.has(index) { is_near_a_change(result.changes, @layout(), index) }
+  }
 
   // A repeat is between two grids that this rule made one from the other, with no edits, and
   // it's reported in time.

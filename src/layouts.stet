@@ -159,6 +159,11 @@ pub spec fn Layout.reads(self, reader: Int, index: Int) -> Bool {
   any offset in @neighborhood.offsets { @reads_by(reader, offset, index) }
 }
 
+// The cell at `index` is the one that changed, or reads it.
+pub spec fn Layout.is_affected(self, index: Int, changed: Int) -> Bool {
+  0 <= index < @width * @height and (index == changed or @reads(index, changed))
+}
+
 pub spec fn Layout.neighbor(self, cells: [Cell], reader: Int, offset: Offset) -> Cell {
   require 0 <= reader < cells.size == @width * @height
 

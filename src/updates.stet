@@ -59,6 +59,12 @@ pub fn apply<Cell: Owned + Copy + Equal>(
   claim identical(repeats.history, old repeats.history)
   claim cells.size == old cells.size
   claim every change in changes { is_woken(layout, change.index_in(layout), awake) }
+  claim every index: Int {
+    if awake.has(index) {
+      (old awake).has(index) or is_near_a_change(changes, layout, index)
+    }
+  }
+
   claim if in_reading_order(changes, layout) {
     every change in changes {
       identical(cells.get(change.index_in(layout)), some(change.after))
@@ -162,6 +168,15 @@ spec fn mentions<Cell: Owned + Copy>(
   index: Int,
 ) -> Bool {
   any change in changes { change.index_in(layout) == index }
+}
+
+// The cell is one of those that changed, or reads one.
+pub spec fn is_near_a_change<Cell: Owned + Copy>(
+  changes: [Change<Cell>],
+  layout: Layout<Cell>,
+  index: Int,
+) -> Bool {
+  any change in changes { layout.is_affected(index, change.index_in(layout)) }
 }
 
 spec fn Change.index_in<Cell: Owned + Copy>(self, layout: Layout<Cell>) -> Int {

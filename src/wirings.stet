@@ -23,6 +23,17 @@ pub type Wiring<Cell: Owned + Copy> {
     }
   }
 
+  claim lists_only_readers(@edge_readers, @layout)
+
+spec fn lists_only_readers<Cell: Owned + Copy>(
+  edge_readers: Map<Size, List<Size>>,
+  layout: Layout<Cell>,
+) -> Bool {
+  every index, readers in edge_readers {
+    every reader in readers { layout.is_affected(reader, index) }
+  }
+}
+
 // If this look reaches a cell through the edge, the grid has that cell, and its list has the
 // reader.
 spec fn is_listed<Cell: Owned + Copy>(
@@ -63,6 +74,7 @@ fn find_edge_readers<Cell: Owned + Copy>(
     }
   }
 
+  claim if succeeds { lists_only_readers(result, layout) }
   claim if fits {
     succeeds == every reader in 0..layout.width * layout.height {
       every offset in layout.neighborhood.offsets { layout.stays_inside(reader, offset) }
@@ -71,6 +83,7 @@ fn find_edge_readers<Cell: Owned + Copy>(
 
   var readers = Map<Size, List<Size>>()
   for reader in 0..layout.cell_count() {
+    invariant lists_only_readers(readers, layout)
     invariant if fits {
       every done in 0..reader {
         every offset in layout.neighborhood.offsets { is_listed(readers, layout, done, offset) }
@@ -86,6 +99,7 @@ fn find_edge_readers<Cell: Owned + Copy>(
         }
       }
 
+      invariant lists_only_readers(readers, layout)
       invariant every done in layout.neighborhood.offsets[..at] {
         is_listed(readers, layout, reader, done)
       }
@@ -131,6 +145,12 @@ pub fn Wiring.wake(self, changed: Size, edit awake: CellSet) {
     if @layout.reads(reader, changed) { awake.has(reader) }
   }
 
+  claim every index: Int {
+    if awake.has(index) {
+      (old awake).has(index) or @layout.is_affected(index, changed)
+    }
+  }
+
   awake.add(changed)
   if @edge_readers.get(changed) is some(readers) {
     for reader in readers { awake.add(reader) }
@@ -156,6 +176,12 @@ fn Wiring.wake_direct_readers(self, changed: Size, edit awake: CellSet) {
     holds_target(awake, @layout, changed, offset.reversed())
   }
 
+  claim every index: Int {
+    if awake.has(index) {
+      (old awake).has(index) or @layout.is_affected(index, changed)
+    }
+  }
+
   (x, y) = @layout.position_of(changed)
   if @backward.covers(x, y) {
     for at, stride in @backward.strides(y) {
@@ -169,6 +195,7 @@ fn Wiring.wake_direct_readers(self, changed: Size, edit awake: CellSet) {
         changed,
         at,
       )
+      proof backward_leads_to_a_reader(@layout, changed, @layout.neighborhood.offsets[at])
       awake.add(changed + stride)
     }
 
@@ -177,6 +204,7 @@ fn Wiring.wake_direct_readers(self, changed: Size, edit awake: CellSet) {
 
   for offset in @layout.neighborhood.offsets {
     (from_x, from_y) = @layout.neighborhood.tiling.follow(x, y, offset.reversed())
+    proof backward_leads_to_a_reader(@layout, changed, offset)
     if @layout.contains(from_x, from_y) { awake.add(@layout.index_of(from_x, from_y)) }
   }
 }
@@ -206,4 +234,21 @@ proof fn reading_runs_backward<Cell: Owned + Copy>(
   claim if layout.contains(to.0, to.1) and index == to.1 * layout.width + to.0 {
     layout.target(index, offset.reversed()) == (reader % layout.width, reader / layout.width)
   }
+}
+
+// And the other way around: a cell that the reversed offset leads to reads this one.
+proof fn backward_leads_to_a_reader<Cell: Owned + Copy>(
+  layout: Layout<Cell>,
+  index: Int,
+  offset: Offset,
+) {
+  require 0 <= index < layout.width * layout.height
+
+  from = layout.target(index, offset.reversed())
+  reader = from.1 * layout.width + from.0
+  claim if layout.contains(from.0, from.1) {
+    0 <= reader < layout.width * layout.height and layout.reads_by(reader, offset, index)
+  }
+
+  reading_runs_backward(layout, index, offset.reversed(), reader)
 }
