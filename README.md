@@ -59,7 +59,7 @@ Cells are addressed by column x and row y, from the top left. Among hexagons, th
 |-|-|-|
 | `:wrap` | `cd` | Hexagons need an even height, or making the grid fails. |
 | `:mirror` | `cb` | The mirrors run through the centers of the outermost cells. |
-| `:nearest` | `aa` | On squares, this suits diffusion that mustn't leak. |
+| `:nearest` | `aa` | A look of any length stops at the outermost row and column. |
 | `:fixed(z)` | `zz` | |
 | `:custom(f)` | | `f(x, y)` returns `:cell(column, row)` or `:value(cell)`. Making the grid fails if it names a cell outside. |
 
@@ -70,6 +70,8 @@ fn cylinder(x: Int, y: Int, width: Int, height: Int) -> automata.Source<Bool> {
   if 0 <= y < height { :cell(x.floor_mod(width), y) } else { :value(false) }
 }
 ```
+
+For diffusion that has to keep its total, use `:wrap`, or `:nearest` with `moore(1)` or `von_neumann(1)`. At a larger radius or on hexagons, `:nearest` shows some cells more often than others, as `:mirror` does, so the total drifts. On 20 × 20, with each cell moving halfway to its neighbors' mean, 100 units in a corner become 141.7 in 200 steps with `von_neumann(2)`, and 180.8 with `moore(2)`.
 
 **The status** is `:frozen` whenever a step changes nothing. It's `:repeating(period)`, with the shortest period, once the whole grid has compared equal to an earlier one. That may be late, since only two earlier grids are kept: by under 32 steps if the period is at most 32, and otherwise by at most twice the steps that it took to repeat. An edit that changes a cell, or a different rule, starts the search afresh.
 
