@@ -77,9 +77,17 @@ For diffusion that has to keep its total, use `:wrap`, or `:nearest` with `moore
 
 ## Cost
 
-The first step visits every cell. After that, a step visits only the cells that changed and those that read them. In test/large.stet, a lone glider on a 4096 × 4096 grid takes about a microsecond a step. A 1000 × 1000 random soup, with nothing to skip, takes about 20 ms, or twice a hand-written loop.
+The first step visits every cell. After that, a step visits only the cells that changed and those that read them. The step that finds a repeat also compares two whole grids.
 
-An automaton holds three copies of the grid and under 3 more bytes a cell, plus an index for each look that crosses the edge. A step also needs an index for each cell that it visits. Neighbors are copied for the rule, so wrap a large cell in `Frozen`. A side can be from 1 to 2^31 - 1 cells.
+So the package pays off where most of the grid is quiet. Where it's all busy, a hand-written loop is faster, and the cheaper the rule, the wider the gap. These times are from an optimized build of test/large.stet:
+
+| Grid | A step takes about | Against a hand-written loop |
+|-|-|-|
+| Life on 4096 × 4096, with a lone glider | 1 µs | |
+| Life on 1000 × 1000, from a random soup | 20 ms | twice as long |
+| Diffusion of floats on 512 × 512 with four neighbors, where every cell changes | 10 ms | from 9 times as long, to 35 times against the tight loop in that file |
+
+An automaton holds three copies of the grid and about 3 more bytes a cell. Each cell that's seen through the edge takes about 100 bytes more, and an index for each look at it beyond the first few. A step also needs an index for each cell that it visits, and a `Change` for each that it changes. Neighbors are copied for the rule, so wrap a large cell in `Frozen`. A side can be from 1 to 2^31 - 1 cells.
 
 ## What's proved, and what's tested
 

@@ -1,6 +1,32 @@
-// Times Life on large grids, both busy and quiet, and checks that each run ends as it should.
+// Runs large grids, both busy and quiet, and checks each run's answer and its time. A time is
+// judged against another from the same run, and only fails at several times what the README gives,
+// so that a slow or busy machine still passes.
 import automata { Automaton, Layout, Neighborhood, Side }
 import random
+import runtime
+
+data CheckFailed { reason: Text }
+
+CheckFailed is Shown {
+  fn text(self) -> Text { @reason }
+}
+
+fn check(holds: Bool, reason: Str) {
+  if not holds { fail CheckFailed { reason } }
+}
+
+// Prints and returns the CPU time that the work took.
+fn timed<E>(label: Str, work: fn() fails E) -> Duration fails E {
+  start = cpu_micros()
+  work()
+  time = 1us * (cpu_micros() - start)
+  Console.print("{label}: {time.ms()} ms")
+  time
+}
+
+fn cpu_micros() -> Int {
+  runtime.read(:cpu_micros) else panic("a native program has a CPU clock")
+}
 
 fn life(is_alive: Bool, neighbors: [Bool]) -> Bool {
   living = neighbors.count(neighbor => neighbor)
@@ -11,15 +37,8 @@ fn torus(side: Side) -> Layout<Bool> {
   Layout { width: side, height: side, neighborhood: Neighborhood.moore(), edge: :wrap }
 }
 
-fn timed<Result, E>(label: Str, work: fn() -> Result fails E) -> Result fails E {
-  start = Clock.monotonic()
-  result = work()
-  Console.print("{label}: {(Clock.monotonic() - start).ms()} ms")
-  result
-}
-
 // The loop that a user would write without the package.
-fn plain_step(cells: [Bool], side: Side) -> List<Bool> {
+fn plain_life(cells: [Bool], side: Side) -> List<Bool> {
   var neighbors = List<Bool>()
   List.filled_by(cells.size, index => {
     (x, y) = (index % side, index / side)
@@ -35,38 +54,73 @@ fn plain_step(cells: [Bool], side: Side) -> List<Bool> {
   })
 }
 
-fn soup_matches_plain_loop() -> Bool {
+fn check_soup() {
   var rng = random.new(1)
   var world = Automaton.filled_by(torus(1000), (_, _) => rng.below(3) == 0)
   var plain = copy world.cells
-  timed("1000 x 1000 soup, 30 steps", () => {
+  time = timed("1000 x 1000 soup, 30 steps", () => {
     for _ in 0..30 { world.step(life) }
   })
 
-  timed("the same by a plain loop", () => {
-    for _ in 0..30 { plain = plain_step(plain, 1000) }
+  plain_time = timed("the same by a plain loop", () => {
+    for _ in 0..30 { plain = plain_life(plain, 1000) }
   })
 
-  world.cells == plain
+  check(world.cells == plain, "the soup differs from the plain loop's")
+  check(time < plain_time * 8, "the soup took over 8 times as long as the plain loop")
 }
 
-// A glider moves one cell diagonally in 4 steps, so that's 4 * side to get around a torus.
-fn glider_comes_home() -> Bool {
-  glider = [(1, 0), (2, 1), (0, 2), (1, 2), (2, 2)]
-  var world = timed("4096 x 4096 with a glider, setup", () => {
-    Automaton.filled_by(torus(4096), (x, y) => glider.has((x, y)))
+fn diffuse(cell: F64, neighbors: [F64]) -> F64 {
+  (cell + (neighbors[0] + neighbors[1] + neighbors[2] + neighbors[3]) / 4.0) / 2.0
+}
+
+fn plain_diffusion(cells: [F64], side: Side) -> List<F64> {
+  var next = List.filled(cells.size, 0.0)
+  for y in 0..side {
+    for x in 0..side {
+      (above, below) = (cells[max(y - 1, 0) * side + x], cells[min(y + 1, side - 1) * side + x])
+      (left, right) = (cells[y * side + max(x - 1, 0)], cells[y * side + min(x + 1, side - 1)])
+      next[y * side + x] = diffuse(cells[y * side + x], [above, left, right, below])
+    }
+  }
+
+  next
+}
+
+// This is a bad case for the package: the rule is cheap, and every cell changes in every step.
+fn check_diffusion() {
+  neighborhood = Neighborhood.von_neumann()
+  layout = Layout<F64> { width: 512, height: 512, neighborhood, edge: :nearest }
+  var rng = random.new(2)
+  var world = Automaton.filled_by(layout, (_, _) => rng.float())
+  var plain = copy world.cells
+  time = timed("512 x 512 diffusion, 100 steps", () => {
+    for _ in 0..100 { world.step(diffuse) }
   })
 
-  _ = timed("its first step", () => { world.step(life) })
-  timed("50,000 more steps", () => {
+  plain_time = timed("the same by a plain loop", () => {
+    for _ in 0..100 { plain = plain_diffusion(plain, 512) }
+  })
+
+  check(world.cells == plain, "the diffusion differs from the plain loop's")
+  check(time < plain_time * 120, "the diffusion took over 120 times as long as the plain loop")
+}
+
+fn check_quiet_grid() {
+  glider = [(1, 0), (2, 1), (0, 2), (1, 2), (2, 2)]
+  var world = Automaton.filled_by(torus(4096), (x, y) => glider.has((x, y)))
+  full_step = timed("4096 x 4096 with a glider, the first step", () => { world.step(life) })
+  quiet_steps = timed("50,000 more steps", () => {
     for _ in 0..50_000 { world.step(life) }
   })
 
-  world.step(life).status == :repeating(4 * 4096)
+  // A glider moves one cell diagonally in 4 steps, so that's 4 * side to get around a torus.
+  check(world.step(life).status == :repeating(4 * 4096), "the glider's repeat wasn't reported")
+  check(quiet_steps < full_step * 2, "50,000 quiet steps took longer than two full ones")
 }
 
-fn main() -> u8 {
-  if soup_matches_plain_loop() and glider_comes_home() { return 0 }
-  Log.line("a run ended with the wrong answer")
-  1
+fn main() {
+  check_soup()
+  check_diffusion()
+  check_quiet_grid()
 }

@@ -1,7 +1,8 @@
 // A quiet area costs nothing. A report's `visited` only counts runs of the rule, so these tests
 // count all the work that's done, in the test runner's own steps, which no machine's speed affects.
-import automata { Automaton, Layout, Neighborhood, Side }
+import automata { Automaton, Edge, Layout, Neighborhood, Side }
 import runtime
+import sim
 import ./helpers { life }
 
 fn work_of<E>(action: fn() fails E) -> Int fails E {
@@ -76,4 +77,15 @@ fn work_of_building(side: Side) -> Int {
 
 test "an edit that leaves the grid frozen takes the same work on a large grid as on a small one" {
   expect work_of_building(256) == work_of_building(64)
+}
+
+fn bytes_to_make(take edge: Edge<Int>) -> Int {
+  layout = Layout { width: 256, height: 256, neighborhood: Neighborhood.moore(), edge }
+  sim.bytes_allocated(() => { _ = Automaton(layout, 0) })
+}
+
+test "a new automaton takes no more memory than the README says" {
+  grid_bytes = bytes_to_make(:fixed(0))
+  expect grid_bytes <= 256 * 256 * (3 * 8 + 3)
+  expect bytes_to_make(:wrap) - grid_bytes <= 4 * 255 * 120
 }
