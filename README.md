@@ -43,7 +43,7 @@ demo/main.stet is a longer program, with a forest fire on hexagons.
 
 **Cells** can be of any type that can be copied and compared with `==`, and values that are equal count as the same. So a cell whose next state equals its current one is left alone, even if that's 0.0 against -0.0. A NaN equals nothing, so a grid that holds one never freezes or repeats.
 
-**Rules** are named functions and not closures, which keeps them pure. Pass a setting as in `world.step(burn(_, _, burn_time))`. The rule or its settings may differ from one step to the next, and that step then visits every cell. Settings are compared with `==`, and if they're equal, the earlier ones stay in force. For randomness, or behavior that depends on the place, keep a seed or the terrain in the cell.
+**Rules** are named functions and not closures, which keeps them pure. Pass a setting as in `world.step(burn(_, _, burn_time))`. The rule or its settings may differ from one step to the next, and that step then visits every cell. Settings are compared with `==`, and if they're equal, the earlier ones stay in force. For randomness, or behavior that depends on the place, keep a seed or the terrain in the cell. To go on after a rule panics, step a copy inside `tasks.isolated`, and keep it if the step returns.
 
 **Neighborhoods** are `Neighborhood.moore(radius)`, `von_neumann(radius)` and `hexagonal(radius)`, which give a rule its neighbors in reading order. The radius defaults to 1. For your own, list the offsets in the order that you want, as in `Neighborhood { tiling: :square, offsets: [Offset { dx: -1, dy: 0 }, Offset { dx: 1, dy: 0 }] }`.
 
@@ -91,13 +91,33 @@ An automaton holds three copies of the grid and about 3 more bytes a cell. Each 
 
 ## What's proved, and what's tested
 
-These are proved, for grids of Ints under any rule and any edge, and for the demo's cells and rules. They assume that the rule returns, and doesn't panic.
+These are proved, for grids of Ints under any rule and any edge, and for the demo's cells and rules. Other cell types run the same code, but are only tested. Each is about calls that return, so none says that a call can't panic.
 
+**Stepping**
 - After a step, every cell is what the rule makes of it and its neighbors in the previous generation, whether it was visited or skipped. That holds after edits and changes of rule too.
 - The changes are exactly the cells that changed, each once and in reading order, with their old and new states.
-- The status is `:frozen` exactly when nothing changed.
-- If it's `:repeating(period)`, two whole grids that many steps apart were equal, with no edit or change of rule since the first.
-- `set` changes no cell but its own, and fails exactly when that's outside the grid.
-- Wrapping, mirrored and nearest edges always show a cell of the grid.
+- Under the last step's rule, a step visits only the cells that have changed since that step began, and those that read them.
+- A step that stops where it would first run the rule leaves the grid as it was, and all of this still holds for later steps. That's where a rule's panic would leave it.
 
-The rest is only tested: which cell an offset or an edge leads to, filling a grid and `get`, that quiet cells are really skipped, and that a repeat is found in time and with its shortest period. The main test runs random layouts, rules and edits beside a slow model that updates every cell and remembers every grid. Indexes and arithmetic that aren't proved safe are checked at run time, and so are the ranges of sides and offsets, which panic if they're broken.
+**The status**
+- It's `:frozen` exactly when nothing changed.
+- If it's `:repeating(period)`, two whole grids that many steps apart were equal, with no edit or change of rule since the first, and no grid between them equaled the first.
+- If the grid has been going around a cycle for as long as the limits above allow, it isn't `:changing`. The limits count from the last edit or change of rule.
+
+**Grids**
+- Making a grid fails exactly when hexagons wrap at an odd height, or a cell looks through a custom edge at a cell that isn't there.
+- `new` gives every cell its value, and `filled_by` puts each in its place, which is proved for a function that reads a list.
+- `get` returns the cell at its place, or none exactly when that's outside the grid. `set` changes no cell but its own, and fails exactly when that's outside the grid.
+- A built-in neighborhood has exactly the other cells within its radius, each once and in reading order. An offset leads the same way from every row.
+- Each edge shows what the table above says, and wrapping, mirrored and nearest edges always show a cell of the grid. For mirrored hexagons in a single row, the choice of cell is only tested.
+
+**Only tested**
+- The work that a step does apart from its visits, which doesn't grow with the quiet area or the length of the run, and the `visited` that it reports. tests/cost.tests counts the work, and the memory of a new grid.
+- The times above. test/large.stet fails only if one is several times worse, beside another from the same run. The memory of a running grid was measured by hand.
+- Which edges keep a diffusing total, in tests/diffusion.tests.
+- Going on after a real panic, by `tasks.isolated`.
+- That a program which imports the package can be released, with its own cell type and a rule that might panic. test/release.sh releases one, and this page's example.
+
+The main test, tests/agreement.tests, runs random layouts, rules and edits beside a slow model that updates every cell and remembers every grid. Its grids go up to 90 × 70 or 300 on one side, with the built-in neighborhoods up to radius 3 and others of up to 24 offsets.
+
+**Checked at run time** are the indexes and arithmetic that aren't proved safe, and the ranges of sides and offsets, which panic if they're broken.

@@ -4,6 +4,7 @@ pub module
 
 // Keep `proved require` out of this package. A user's release would have to prove it again for
 // their own rule, and that fails for any rule that might panic. Use a claim with a condition.
+// test/release.sh checks this.
 
 import ./src/cell_sets { CellSet }
 import ./src/layouts
