@@ -85,13 +85,13 @@ So the package pays off where most of the grid is quiet. Where it's all busy, a 
 |-|-|-|
 | Life on 4096 × 4096, with a lone glider | 1 µs | |
 | Life on 1000 × 1000, from a random soup | 20 ms | twice as long |
-| Diffusion of floats on 512 × 512 with four neighbors, where every cell changes | 10 ms | from 9 times as long, to 35 times against the tight loop in that file |
+| Diffusion of floats on 512 × 512 with four neighbors, where every cell changes | 10 ms | 9 to 35 times as long, by how tight the loop is; about 25 for the one in that file |
 
 An automaton holds three copies of the grid and about 3 more bytes a cell. Each cell that's seen through the edge takes about 100 bytes more, and an index for each look at it beyond the first few. A step also needs an index for each cell that it visits, and a `Change` for each that it changes. Neighbors are copied for the rule, so wrap a large cell in `Frozen`. A side can be from 1 to 2^31 - 1 cells.
 
 ## What's proved, and what's tested
 
-These are proved, for grids of Ints under any rule and any edge, and for the demo's cells and rules. Other cell types run the same code, but are only tested. Each is about calls that return, so none says that a call can't panic.
+These are proved, for grids of Ints under any rule and any edge, and for the cells and rules of the demo and test/large.stet, which include floats. Other cell types run the same code, but are only tested. The proofs assume that the rule doesn't panic, and are about the calls that return.
 
 **Stepping**
 - After a step, every cell is what the rule makes of it and its neighbors in the previous generation, whether it was visited or skipped. That holds after edits and changes of rule too.

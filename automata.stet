@@ -6,12 +6,12 @@ pub module
 // their own rule, and that fails for any rule that might panic. Use a claim with a condition.
 // test/release.sh checks this.
 
-import ./src/cell_sets { CellSet }
+import ./src/cell_sets { CellSet, is_ascending }
 import ./src/layouts
 import ./src/neighborhoods
 import ./src/repeats { RepeatFinder, has_no_overdue_cycle, has_repeat }
 import ./src/updates {
-  is_near_a_change, lists_changes, outcome, sleepers_are_quiet, sleepers_stay_quiet,
+  is_near_a_change, is_quiet, lists_changes, outcome, sleepers_are_quiet, sleepers_stay_quiet,
 }
 import ./src/wirings { Wiring }
 
@@ -201,6 +201,14 @@ pub fn Automaton.step(edit self, take rule: Rule<Cell>) -> ignorable Report<Cell
 // this leaves it, so this is a method of its own, which has to keep the type's claims.
 fn Automaton.begin_step(edit self, take rule: Rule<Cell>) -> (Rule<Cell>, List<Size>) {
   claim identical(@cells, old @cells) and @generation == old @generation
+  claim identical(@wiring, old @wiring)
+  claim identical(
+    result.0,
+    if old @last_rule is some(last) and last == old rule { last } else { old rule },
+  )
+  claim is_ascending(result.1) and every index in 0..@cells.size {
+    result.1.has(index) or is_quiet(@wiring.layout, @cells, index, result.0)
+  }
 
   // The last rule is taken out until the step is done, so that if it never is, the next step visits
   // every cell.

@@ -99,7 +99,7 @@ pub spec fn outcome<Cell: Owned + Copy + Equal>(
   rule(cells[index], layout.neighbors(cells, index))
 }
 
-spec fn is_quiet<Cell: Owned + Copy + Equal>(
+pub spec fn is_quiet<Cell: Owned + Copy + Equal>(
   layout: Layout<Cell>,
   cells: [Cell],
   index: Int,

@@ -70,8 +70,11 @@ fn check_soup() {
   check(time < plain_time * 8, "the soup took over 8 times as long as the plain loop")
 }
 
+// The package's claims are proved for each rule in this file, which takes one that can't panic.
 fn diffuse(cell: F64, neighbors: [F64]) -> F64 {
-  (cell + (neighbors[0] + neighbors[1] + neighbors[2] + neighbors[3]) / 4.0) / 2.0
+  var total = 0.0
+  for neighbor in neighbors { total += neighbor }
+  (cell + total / F64(neighbors.size)) / 2.0
 }
 
 fn plain_diffusion(cells: [F64], side: Side) -> List<F64> {
@@ -103,7 +106,7 @@ fn check_diffusion() {
   })
 
   check(world.cells == plain, "the diffusion differs from the plain loop's")
-  check(time < plain_time * 120, "the diffusion took over 120 times as long as the plain loop")
+  check(time < plain_time * 100, "the diffusion took over 100 times as long as the plain loop")
 }
 
 fn check_quiet_grid() {
