@@ -58,14 +58,7 @@ pub fn Neighborhood.hexagonal(radius: Radius = 1) -> Neighborhood {
 fn offsets_within(radius: Radius, is_wanted: pure fn(Distance, Distance) -> Bool) -> List<Offset> {
   var offsets = List<Offset>()
   for dy in -radius..radius + 1 {
-    invariant in_reading_order(offsets)
-    invariant every offset: Offset {
-      offsets.has(offset)
-        == (offset.dy < dy and offset.is_around(radius) and is_wanted(offset.dx, offset.dy))
-    }
-
     for dx in -radius..radius + 1 {
-      invariant in_reading_order(offsets)
       invariant every offset: Offset {
         offsets.has(offset)
           == ((offset.dy < dy or (offset.dy == dy and offset.dx < dx))

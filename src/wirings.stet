@@ -83,7 +83,6 @@ fn find_edge_readers<Cell: Owned + Copy>(
 
   var readers = Map<Size, List<Size>>()
   for reader in 0..layout.cell_count() {
-    invariant lists_only_readers(readers, layout)
     invariant if fits {
       every done in 0..reader {
         every offset in layout.neighborhood.offsets { is_listed(readers, layout, done, offset) }
@@ -249,6 +248,4 @@ proof fn backward_leads_to_a_reader<Cell: Owned + Copy>(
   claim if layout.contains(from.0, from.1) {
     0 <= reader < layout.width * layout.height and layout.reads_by(reader, offset, index)
   }
-
-  reading_runs_backward(layout, index, offset.reversed(), reader)
 }
