@@ -54,6 +54,32 @@ repeating(3)
 new
 END
 
+# A program's own claim is about each call that's given its type, and so reaches into the package.
+cat > src/main.stet <<'END'
+import local/automata { Automaton, Layout, Neighborhood }
+
+fn drift(cell: Int, neighbors: [Int]) -> Int { neighbors.first() else cell }
+
+type Game { world: Automaton<Int>, turns: Int = 0 }
+  claim @turns >= 0
+
+fn Game.tick(edit self) {
+  @world.step(drift)
+  @turns += 1
+}
+
+fn main() {
+  layout = Layout<Int> { width: 3, height: 1, neighborhood: Neighborhood.moore(), edge: :wrap }
+  var game = Game { world: Automaton.filled_by(layout, (x, _) => x) }
+  game.tick()
+  Console.print("{game.turns} {game.world.cells}")
+}
+END
+
+release_and_expect <<'END'
+1 [2, 0, 1]
+END
+
 # Callers copy the README's examples, so those have to release too.
 awk '/^```/ { is_code = /stet/; next } is_code' "$package/README.md" > src/main.stet
 release_and_expect <<'END'
