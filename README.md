@@ -116,7 +116,7 @@ These are proved, for grids of Ints under any rule and any edge, and for the cel
 - The times above. test/large.stet fails only if one is several times worse, beside another from the same run. The memory of a running grid was measured by hand.
 - Which edges keep a diffusing total, in tests/diffusion.tests.
 - Going on after a real panic, by `tasks.isolated`.
-- That a program which imports the package can be released, with its own cell type and a rule that might panic. test/release.sh releases one, and this page's example.
+- That a program which imports the package can be released, with its own cell type, a rule that might panic, and claims of its own. test/release.sh and test/importers.sh release some, and this page's example.
 
 The main test, tests/agreement.tests, runs random layouts, rules and edits beside a slow model that updates every cell and remembers every grid. Its grids go up to 90 × 70 or 300 on one side, with the built-in neighborhoods up to radius 3 and others of up to 24 offsets.
 

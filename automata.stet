@@ -2,9 +2,9 @@
 
 pub module
 
-// Keep `proved require` out of this package. A user's release would have to prove it again for
-// their own rule, and that fails for any rule that might panic. Use a claim with a condition.
-// test/release.sh checks this.
+// Keep `proved require` out of this package, and keep claims about every value off its generic
+// types. A user's release would have to prove those again for their own cell and rule, and that
+// often fails. Use a claim with a condition, such as `is_valid`. test/release.sh checks this.
 
 import ./src/cell_sets { CellSet, is_ascending }
 import ./src/layouts
@@ -67,14 +67,27 @@ pub type Automaton<Cell: Owned + Copy + Equal> {
   awake: CellSet,
   repeats: RepeatFinder<Cell>,
 }
-  claim @cells.size == @wiring.layout.width * @wiring.layout.height
-  claim if @last_rule is some(rule) { sleepers_are_quiet(@wiring.layout, @cells, @awake, rule) }
-  claim @repeats.follows(@cells) and identical(@repeats.history.last(), some(@cells))
+  claim every method {
+    if (old self).is_valid() { @is_valid() }
+  }
+
+// This is true of a new automaton, and every method keeps it true.
+pub spec fn Automaton.is_valid(self) -> Bool {
+  @wiring.is_valid()
+    and @cells.size == @wiring.layout.width * @wiring.layout.height
+    and @repeats.follows(@cells)
+    and identical(@repeats.history.last(), some(@cells))
+    and if @last_rule is some(rule) {
+      sleepers_are_quiet(@wiring.layout, @cells, @awake, rule)
+    } else {
+      true
+    }
+}
 
 // Returns a grid whose cells are all the same.
 pub fn Automaton.new(take layout: Layout<Cell>, cell: Cell) -> Automaton<Cell> fails LayoutError {
   claim if succeeds {
-    every filled in result.cells { identical(filled, cell) }
+    result.is_valid() and every filled in result.cells { identical(filled, cell) }
   }
 
   Automaton.filled_by(layout, (_, _) => cell)
@@ -86,7 +99,7 @@ pub fn Automaton.filled_by(
   cell_at: fn(Int, Int) -> Cell,
 ) -> Automaton<Cell> fails LayoutError {
   claim if succeeds {
-    identical(result.layout(), old layout) and result.generation == 0
+    result.is_valid() and identical(result.layout(), old layout) and result.generation == 0
   }
 
   claim if succeeds {
@@ -127,7 +140,7 @@ pub fn Automaton.set(edit self, x: Int, y: Int, take cell: Cell) fails OutsideGr
 
   // It wakes no more than its own cell and that cell's readers.
   claim every index: Int {
-    if @awake.has(index) {
+    if (old self).is_valid() and @awake.has(index) {
       (old @awake).has(index) or @layout().is_affected(index, y * @layout().width + x)
     }
   }
@@ -145,7 +158,7 @@ pub fn Automaton.set(edit self, x: Int, y: Int, take cell: Cell) fails OutsideGr
   @repeats.write(edit @cells, index, cell)
   @wiring.wake(index, edit @awake)
   @repeats.restart(@cells)
-  proof if @last_rule is some(rule) {
+  proof if (old self).is_valid() and @last_rule is some(rule) {
     sleepers_stay_quiet(@wiring.layout, old @cells, @cells, @awake, rule)
   }
 }
@@ -153,15 +166,18 @@ pub fn Automaton.set(edit self, x: Int, y: Int, take cell: Cell) fails OutsideGr
 // Advances every cell by one generation, all at once. A cell whose next state is equal to its
 // current one keeps the current one, and likewise a rule that's equal to the last one.
 pub fn Automaton.step(edit self, take rule: Rule<Cell>) -> ignorable Report<Cell> {
+  spec was_valid = (old self).is_valid()
   spec used = if old @last_rule is some(last) and last == old rule { last } else { old rule }
 
   // Every cell, skipped or not, ends up as the rule says from the previous generation alone.
-  claim every index, before in old @cells {
-    after = outcome(@layout(), old @cells, index, used)
-    identical(@cells[index], if after != before { after } else { before })
+  claim if was_valid {
+    every index, before in old @cells {
+      after = outcome(@layout(), old @cells, index, used)
+      identical(@cells[index], if after != before { after } else { before })
+    }
   }
 
-  claim lists_changes(result.changes, @layout(), old @cells, used)
+  claim if was_valid { lists_changes(result.changes, @layout(), old @cells, used) }
   claim (result.status is :frozen) == result.changes.is_empty()
   claim identical(@layout(), (old self).layout()) and @generation == old @generation + 1
   claim identical(@last_rule, some(used))
@@ -173,13 +189,13 @@ pub fn Automaton.step(edit self, take rule: Rule<Cell>) -> ignorable Report<Cell
   }
 
   claim every index: Int {
-    if @awake.has(index) { is_near_a_change(result.changes, @layout(), index) }
+    if was_valid and @awake.has(index) { is_near_a_change(result.changes, @layout(), index) }
   }
 
   // A repeat is between two grids that this rule made one from the other, with no edits, and
   // it's reported in time.
-  claim if result.status is :repeating(steps) { has_repeat(@repeats.history, steps) }
-  claim if result.status is :changing { has_no_overdue_cycle(@repeats.history) }
+  claim if was_valid and result.status is :repeating(steps) { has_repeat(@repeats.history, steps) }
+  claim if was_valid and result.status is :changing { has_no_overdue_cycle(@repeats.history) }
   claim identical(
     @repeats.history,
     (if old @last_rule == old rule { old @repeats.history } else { [old @cells] }) + [@cells],
@@ -190,7 +206,10 @@ pub fn Automaton.step(edit self, take rule: Rule<Cell>) -> ignorable Report<Cell
   // Nothing is written until every cell has been read.
   changes = updates.changes_among(due, @wiring, @cells, in_force)
   updates.apply(changes, @wiring, edit @cells, edit @awake, edit @repeats)
-  proof sleepers_stay_quiet(@wiring.layout, old @cells, @cells, @awake, in_force)
+  proof if was_valid {
+    sleepers_stay_quiet(@wiring.layout, old @cells, @cells, @awake, in_force)
+  }
+
   @last_rule = in_force
   @generation += 1
   @repeats.note_step(@cells, is_frozen: changes.is_empty())
@@ -198,7 +217,7 @@ pub fn Automaton.step(edit self, take rule: Rule<Cell>) -> ignorable Report<Cell
 }
 
 // Returns the rule to run and the cells to run it on. If the rule panics, the automaton is left as
-// this leaves it, so this is a method of its own, which has to keep the type's claims.
+// this leaves it, so this is a method of its own, which has to keep it valid.
 fn Automaton.begin_step(edit self, take rule: Rule<Cell>) -> (Rule<Cell>, List<Size>) {
   claim identical(@cells, old @cells) and @generation == old @generation
   claim identical(@wiring, old @wiring)
@@ -206,8 +225,11 @@ fn Automaton.begin_step(edit self, take rule: Rule<Cell>) -> (Rule<Cell>, List<S
     result.0,
     if old @last_rule is some(last) and last == old rule { last } else { old rule },
   )
-  claim is_ascending(result.1) and every index in 0..@cells.size {
-    result.1.has(index) or is_quiet(@wiring.layout, @cells, index, result.0)
+  claim is_ascending(result.1)
+  claim if (old self).is_valid() {
+    every index in 0..@cells.size {
+      result.1.has(index) or is_quiet(@wiring.layout, @cells, index, result.0)
+    }
   }
 
   // The last rule is taken out until the step is done, so that if it never is, the next step visits

@@ -16,21 +16,28 @@ pub fn changes_among<Cell: Owned + Copy + Equal>(
 ) -> List<Change<Cell>> {
   spec layout = wiring.layout
   require cells.size == wiring.layout.cell_count()
-  claim if is_ascending(due)
+  claim if wiring.is_valid()
+      and is_ascending(due)
       and every index in 0..cells.size { due.has(index) or is_quiet(layout, cells, index, rule) } {
     lists_changes(result, layout, cells, rule)
   }
 
   var changes = List<Change<Cell>>(), neighbors = List<Cell>()
   for done, index in due {
-    invariant every change in changes { is_true_change(change, layout, cells, rule) }
+    invariant if wiring.is_valid() {
+      every change in changes { is_true_change(change, layout, cells, rule) }
+    }
+
     invariant if is_ascending(due) {
       in_reading_order(changes, layout)
         and every change in changes { done > 0 and change.index_in(layout) <= due[done - 1] }
     }
 
-    invariant every seen in due[..done] {
-      seen < cells.size and (is_quiet(layout, cells, seen, rule) or mentions(changes, layout, seen))
+    invariant if wiring.is_valid() {
+      every seen in due[..done] {
+        seen < cells.size
+          and (is_quiet(layout, cells, seen, rule) or mentions(changes, layout, seen))
+      }
     }
 
     wiring.gather(cells, index, edit neighbors)
@@ -58,9 +65,12 @@ pub fn apply<Cell: Owned + Copy + Equal>(
   claim if (old repeats).follows(old cells) { repeats.follows(cells) }
   claim identical(repeats.history, old repeats.history)
   claim cells.size == old cells.size
-  claim every change in changes { is_woken(layout, change.index_in(layout), awake) }
+  claim if wiring.is_valid() {
+    every change in changes { is_woken(layout, change.index_in(layout), awake) }
+  }
+
   claim every index: Int {
-    if awake.has(index) {
+    if wiring.is_valid() and awake.has(index) {
       (old awake).has(index) or is_near_a_change(changes, layout, index)
     }
   }
@@ -76,7 +86,9 @@ pub fn apply<Cell: Owned + Copy + Equal>(
   }
 
   for done, change in changes {
-    invariant every made in changes[..done] { is_woken(layout, made.index_in(layout), awake) }
+    invariant if wiring.is_valid() {
+      every made in changes[..done] { is_woken(layout, made.index_in(layout), awake) }
+    }
 
     index = wiring.layout.index_of(change.x, change.y)
     repeats.write(edit cells, index, change.after)

@@ -15,15 +15,18 @@ pub type Wiring<Cell: Owned + Copy> {
   // this lists, for each cell that's seen through the edge, the cells that see it that way.
   edge_readers: Map<Size, List<Size>>,
 }
-  claim @forward.fits(@layout, @layout.neighborhood.offsets)
-  claim @backward.fits(@layout, @layout.neighborhood.offsets.map(offset => offset.reversed()))
-  claim every reader in 0..@layout.width * @layout.height {
-    every offset in @layout.neighborhood.offsets {
-      is_listed(@edge_readers, @layout, reader, offset)
-    }
-  }
 
-  claim lists_only_readers(@edge_readers, @layout)
+// This is true of a new wiring, and nothing changes one.
+pub spec fn Wiring.is_valid(self) -> Bool {
+  @forward.fits(@layout, @layout.neighborhood.offsets)
+    and @backward.fits(@layout, @layout.neighborhood.offsets.map(offset => offset.reversed()))
+    and lists_only_readers(@edge_readers, @layout)
+    and every reader in 0..@layout.width * @layout.height {
+      every offset in @layout.neighborhood.offsets {
+        is_listed(@edge_readers, @layout, reader, offset)
+      }
+    }
+}
 
 spec fn lists_only_readers<Cell: Owned + Copy>(
   edge_readers: Map<Size, List<Size>>,
@@ -54,7 +57,7 @@ spec fn is_listed<Cell: Owned + Copy>(
 
 // Fails unless every cell can see all of its neighbors.
 pub fn Wiring.new(take layout: Layout<Cell>) -> Wiring<Cell> fails LayoutError {
-  claim if succeeds { identical(result.layout, old layout) }
+  claim if succeeds { result.is_valid() and identical(result.layout, old layout) }
   claim fails == not (old layout).is_valid()
 
   if layout.has_uneven_seam() { fail :odd_height }
@@ -117,7 +120,7 @@ fn find_edge_readers<Cell: Owned + Copy>(
 // Replaces the contents of `neighbors` with what one cell sees.
 pub fn Wiring.gather(self, cells: [Cell], index: Size, edit neighbors: List<Cell>) {
   require index < cells.size == @layout.cell_count()
-  claim identical(neighbors, @layout.neighbors(cells, index))
+  claim if @is_valid() { identical(neighbors, @layout.neighbors(cells, index)) }
 
   neighbors.clear()
   (x, y) = @layout.position_of(index)
@@ -141,11 +144,11 @@ pub fn Wiring.wake(self, changed: Size, edit awake: CellSet) {
   }
 
   claim every reader in 0..@layout.cell_count() {
-    if @layout.reads(reader, changed) { awake.has(reader) }
+    if @is_valid() and @layout.reads(reader, changed) { awake.has(reader) }
   }
 
   claim every index: Int {
-    if awake.has(index) {
+    if @is_valid() and awake.has(index) {
       (old awake).has(index) or @layout.is_affected(index, changed)
     }
   }
@@ -158,7 +161,7 @@ pub fn Wiring.wake(self, changed: Size, edit awake: CellSet) {
   @wake_direct_readers(changed, edit awake)
   prove every reader in 0..@layout.cell_count() {
     every offset in @layout.neighborhood.offsets {
-      if @layout.reads_by(reader, offset, changed) { awake.has(reader) }
+      if @is_valid() and @layout.reads_by(reader, offset, changed) { awake.has(reader) }
     }
   } by {
     reading_runs_backward(@layout, reader, offset, changed)
@@ -171,12 +174,14 @@ fn Wiring.wake_direct_readers(self, changed: Size, edit awake: CellSet) {
     if (old awake).has(index) { awake.has(index) }
   }
 
-  claim every offset in @layout.neighborhood.offsets {
-    holds_target(awake, @layout, changed, offset.reversed())
+  claim if @is_valid() {
+    every offset in @layout.neighborhood.offsets {
+      holds_target(awake, @layout, changed, offset.reversed())
+    }
   }
 
   claim every index: Int {
-    if awake.has(index) {
+    if @is_valid() and awake.has(index) {
       (old awake).has(index) or @layout.is_affected(index, changed)
     }
   }
@@ -184,17 +189,18 @@ fn Wiring.wake_direct_readers(self, changed: Size, edit awake: CellSet) {
   (x, y) = @layout.position_of(changed)
   if @backward.covers(x, y) {
     for at, stride in @backward.strides(y) {
-      invariant every done in @layout.neighborhood.offsets[..at] {
-        holds_target(awake, @layout, changed, done.reversed())
+      invariant if @is_valid() {
+        every done in @layout.neighborhood.offsets[..at] {
+          holds_target(awake, @layout, changed, done.reversed())
+        }
       }
 
-      proof @backward.stride_is_right(
-        @layout,
-        @layout.neighborhood.offsets.map(offset => offset.reversed()),
-        changed,
-        at,
-      )
-      proof backward_leads_to_a_reader(@layout, changed, @layout.neighborhood.offsets[at])
+      proof if @is_valid() {
+        reversed = @layout.neighborhood.offsets.map(offset => offset.reversed())
+        @backward.stride_is_right(@layout, reversed, changed, at)
+        backward_leads_to_a_reader(@layout, changed, @layout.neighborhood.offsets[at])
+      }
+
       awake.add(changed + stride)
     }
 
