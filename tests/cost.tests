@@ -79,6 +79,22 @@ test "an edit that leaves the grid frozen takes the same work on a large grid as
   expect work_of_building(256) == work_of_building(64)
 }
 
+fn spread(is_alive: Bool, neighbors: [Bool]) -> Bool {
+  is_alive or neighbors.any(neighbor => neighbor)
+}
+
+// Returns the most work that any one step takes, in the 200 after a fire has crossed the grid.
+fn most_work_after_a_fire(side: Side) -> Int {
+  var world = started(side, [])
+  world.set(0, 0, true)
+  while world.step(spread).status is not :frozen {}
+  List.filled_by(200, _ => work_of(() => { world.step(spread) })).max() else panic("it has 200")
+}
+
+test "no step of a frozen grid pays for the fire that once crossed it" {
+  expect most_work_after_a_fire(192) == most_work_after_a_fire(64)
+}
+
 fn bytes_to_make(take edge: Edge<Int>) -> Int {
   layout = Layout { width: 256, height: 256, neighborhood: Neighborhood.moore(), edge }
   sim.bytes_allocated(() => { _ = Automaton(layout, 0) })
