@@ -1,6 +1,6 @@
 // A quiet area costs nothing. A report's `visited` only counts runs of the rule, so these tests
 // count all the work that's done, in the test runner's own steps, which no machine's speed affects.
-import automata { Automaton, Edge, Layout, Neighborhood, Side }
+import automata { Automaton, Edge, Layout, Neighborhood, Rule, Side }
 import runtime
 import sim
 import ./helpers { life }
@@ -93,6 +93,43 @@ fn most_work_after_a_fire(side: Side) -> Int {
 
 test "no step of a frozen grid pays for the fire that once crossed it" {
   expect most_work_after_a_fire(192) == most_work_after_a_fire(64)
+}
+
+// A run is some spells, each of which makes a few edits and then follows one rule for a while.
+data Spell { edits: [(Coordinate, Coordinate); 3], rule: RuleName, steps: u8 }
+
+type Coordinate = Int where 0 <= it < 32
+type RuleName = life | spread | keep
+
+table rule_named(name: RuleName) -> Rule<Bool> {
+  :life   => life
+  :spread => spread
+  :keep   => keep
+}
+
+// About twice the most that an edit takes, or a step for each cell that it visits.
+const work_per_cell = 1500
+
+test "every edit and step takes work for the cells that it reaches alone" (spells: [Spell; 3]) {
+  var world = started(32, [])
+  for spell in spells {
+    for (x, y) in spell.edits {
+      is_alive = world.get(x, y) == true
+      expect work_of(() => world.set(x, y, not is_alive)) <= work_per_cell
+    }
+
+    var has_repeated = false
+    for _ in 0..spell.steps {
+      var visited = 0, finds_repeat = false
+      work = work_of(() => {
+        report = world.step(rule_named(spell.rule))
+        visited = report.visited
+        finds_repeat = report.status is :repeating(_) and not replace(edit has_repeated, true)
+      })
+
+      expect finds_repeat or work <= work_per_cell * (1 + visited)
+    }
+  }
 }
 
 fn bytes_to_make(take edge: Edge<Int>) -> Int {
