@@ -12,7 +12,7 @@
 3. The changes that a step returns are exactly the cells that changed, each once.
 4. I'm told that the grid has frozen exactly when a step changes nothing.
 5. A repeat is announced only after two whole grids compare equal, and a grid that repeats is always found out, as soon after an edit or a new rule as from a fresh start.
-6. A quiet area costs nothing: a step revisits only the cells that changed and those that read them, and its time doesn't grow with the rest of the grid or the length of the run. Only a step that has a new rule, or that finds a repeat, goes over the whole grid.
+6. A quiet area costs nothing: a step revisits only the cells that changed and those that read them, and its time doesn't grow with the rest of the grid or the length of the run. Only a step that has a new rule, or that finds a repeat, goes over the whole grid, and an edit never does.
 7. A program that imports the package can be released with nothing of the package's to prove, whatever its cell type, and even if its rule might panic or it has claims of its own.
 
 ## Other rules

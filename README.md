@@ -87,7 +87,7 @@ So the package pays off where most of the grid is quiet. Where it's all busy, a 
 | Life on 1000 × 1000, from a random soup | 20 ms | twice as long |
 | Diffusion of floats on 512 × 512 with four neighbors, where every cell changes | 10 ms | 9 to 35 times as long, by how tight the loop is; about 25 for the one in that file |
 
-An automaton holds three copies of the grid and about 3 more bytes a cell. Each cell that's seen through the edge takes about 100 bytes more, and an index for each look at it beyond the first few. A step also needs an index for each cell that it visits, and a `Change` for each that it changes. Neighbors are copied for the rule, so wrap a large cell in `Frozen`. A side can be from 1 to 2^31 - 1 cells.
+An automaton holds three copies of the grid and about 1 more byte a cell. Each cell that's seen through the edge takes about 100 bytes more, and an index for each look at it beyond the first few. A step also needs an index for each cell that it visits, and a `Change` for each that it changes. Neighbors are copied for the rule, so wrap a large cell in `Frozen`. A side can be from 1 to 2^31 - 1 cells.
 
 ## What's proved, and what's tested
 
@@ -112,7 +112,7 @@ These are proved, for grids of Ints under any rule and any edge, and for the cel
 - Each edge shows what the table above says, and wrapping, mirrored and nearest edges always show a cell of the grid. For mirrored hexagons in a single row, the choice of cell is only tested.
 
 **Only tested**
-- The work that a step does apart from its visits, which doesn't grow with the quiet area or the length of the run, and the `visited` that it reports. tests/cost.tests counts the work, and the memory of a new grid.
+- The work that each edit and step does apart from its visits, which doesn't grow with the quiet area or with what came before, and the `visited` that it reports. tests/cost.tests counts the work, and the memory of a new grid.
 - The times above. test/large.stet fails only if one is several times worse, beside another from the same run. The memory of a running grid was measured by hand.
 - Which edges keep a diffusing total, in tests/diffusion.tests.
 - Going on after a real panic, by `tasks.isolated`.

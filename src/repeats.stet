@@ -1,7 +1,7 @@
 // Notices when a grid comes back to an earlier state, by comparing it with two saved copies. A cell
 // type needs no hash for that, and a long run needs no more memory than a short one.
 
-import ./cell_sets { CellSet }
+import ./marks { Marks, block_size }
 
 // The longest period that's found promptly.
 const short_period = 32
@@ -32,8 +32,8 @@ pub fn RepeatFinder.write(edit self, edit cells: List<Cell>, index: Size, take c
     identical(cells[at], if at == index { old cell } else { old cells[at] })
   }
 
-  @recent.note_write(index, cell)
-  @distant.note_write(index, cell)
+  @recent.note_write(cells, index, cell)
+  @distant.note_write(cells, index, cell)
   cells[index] = cell
 }
 
@@ -76,47 +76,51 @@ pub fn RepeatFinder.note_step(edit self, cells: [Cell], is_frozen: Bool) {
   }
 }
 
-// A copy of the grid from `age` steps ago. It follows the writes since then, so that neither ruling
-// out a match nor retaking it has to visit the quiet cells.
+// The grid from `age` steps ago. It saves a cell just before that's first written, and shares the
+// rest with the grid, so that neither ruling out a match nor retaking it has to visit any cells.
 type Snapshot<Cell: Owned + Copy + Equal> {
-  cells: List<Cell>,
   age: Int = 0,
-  written: CellSet,
-  differs: List<Bool>,
+  written: Marks,
+  // Only the cells that have been written mean anything here.
+  saved: List<Cell>,
+  // How many of those differ from the grid's.
   differing_count: Size = 0,
+  cells: ProofOnly<List<Cell>>,
 }
-  claim @differing_count == @differs.count(differs => differs)
-  claim every index, differs in @differs { not differs or @written.has(index) }
 
 fn Snapshot.new(cells: [Cell]) -> Snapshot<Cell> {
-  Snapshot { cells, written: CellSet(cells.size), differs: List.filled(cells.size, false) }
+  Snapshot { written: Marks(cells.size), saved: cells, cells: proof_only(cells) }
 }
 
-fn Snapshot.note_write(edit self, index: Size, cell: Cell) {
-  @written.add(index)
-  differs = cell != @cells[index]
-  @differing_count += Int(differs) - Int(@differs[index])
-  @differs[index] = differs
+// Call this before the grid's cell is replaced.
+fn Snapshot.note_write(edit self, cells: [Cell], index: Size, cell: Cell) {
+  claim identical(@cells, old @cells) and @age == old @age
+  claim if (old self).follows(cells) { @follows(cells.with_item_at(index, cell)) }
+
+  if @written.has(index) {
+    @differing_count -= Int(@saved[index] != cells[index])
+  } else {
+    @written.add(index)
+    @saved[index] = cells[index]
+  }
+
+  @differing_count += Int(@saved[index] != cell)
+  proof if (old self).follows(cells) {
+    before = (old self).differences(cells)
+    differs = @cells[index] != cell
+    prove @differences(cells.with_item_at(index, cell)) == before.with_item_at(index, differs)
+    count_with(before, index, differs, it => it)
+  }
 }
 
 fn Snapshot.retake(edit self, cells: [Cell]) {
-  claim if (old self).follows(cells) { identical(@cells, cells) and @follows(cells) }
-  claim @age == 0
+  claim if (old self).follows(cells) { @follows(cells) }
+  claim identical(@cells, cells) and @age == 0
 
-  written = @written.drain()
-  for done, index in written {
-    invariant if (old self).follows(cells) {
-      @cells.size == cells.size and every at in 0..cells.size {
-        identical(@cells[at], cells[at]) or written[done..].has(at)
-      }
-    }
-
-    @cells[index] = cells[index]
-    @differs[index] = false
-  }
-
+  @written.clear()
   @differing_count = 0
   @age = 0
+  @cells = proof_only(cells)
 }
 
 // The count only saves time. It's the comparison of the whole grids that decides.
@@ -125,7 +129,35 @@ fn Snapshot.age_if_equal(self, cells: [Cell]) -> Int? {
     result == if are_equal(@cells, cells) { some(@age) } else { none }
   }
 
-  if @differing_count == 0 and @cells == cells { @age } else { none }
+  if @differing_count > 0 { return none }
+  for at in 0..cells.size.ceil_div(block_size) {
+    invariant if @follows(cells) {
+      every index in 0..min(at * block_size, cells.size) { @cells[index] == cells[index] }
+    }
+
+    if not @is_block_equal(cells, at) { return none }
+  }
+
+  @age
+}
+
+fn Snapshot.is_block_equal(self, cells: [Cell], at: Size) -> Bool {
+  claim if @follows(cells) {
+    result == every index in at * block_size..min((at + 1) * block_size, cells.size) {
+      @cells[index] == cells[index]
+    }
+  }
+
+  (start, end) = (at * block_size, min((at + 1) * block_size, cells.size))
+
+  // A shared cell is compared too, since a NaN doesn't equal itself.
+  if not @written.has_any_in_block(at) { return cells[start..end] == cells[start..end] }
+  for index in start..end {
+    earlier = if @written.has(index) { @saved[index] } else { cells[index] }
+    if earlier != cells[index] { return false }
+  }
+
+  true
 }
 
 // The claims here and in automata.stet are written in terms of these definitions.
@@ -216,10 +248,18 @@ spec fn rules_out<Cell: Owned + Copy + Equal>(
 }
 
 spec fn Snapshot.follows(self, cells: [Cell]) -> Bool {
-  @cells.size == @differs.size == cells.size and every index in 0..cells.size {
-    (@written.has(index) or identical(@cells[index], cells[index]))
-      and (not @differs[index] or @cells[index] != cells[index])
-  }
+  @cells.size == @saved.size == cells.size
+    and @differing_count == @differences(cells).count(differs => differs)
+    and every index in 0..cells.size {
+      identical(@cells[index], if @written.covers(index) { @saved[index] } else { cells[index] })
+    }
+}
+
+// For each cell, whether it's been written and now differs.
+spec fn Snapshot.differences(self, cells: [Cell]) -> [Bool] {
+  require @cells.size == cells.size
+
+  range_list(0, cells.size).map(index => @written.covers(index) and @cells[index] != cells[index])
 }
 
 spec fn Snapshot.is_from(self, history: [List<Cell>]) -> Bool {

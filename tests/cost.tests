@@ -55,9 +55,9 @@ test "a grid that was busy and has died out takes no more work than one that nev
   scattered = List.filled_by(100, index => (index % 10 * 3, index / 10 * 3))
   var dead = started(32, scattered), empty = started(32, [])
 
-  // By then both saved grids have caught up.
-  _ = work_of_steps(edit dead, 64)
-  _ = work_of_steps(edit empty, 64)
+  // This visits the cells that have just died.
+  dead.step(life)
+  empty.step(life)
   expect work_of_steps(edit dead, 200) == work_of_steps(edit empty, 200)
 }
 
@@ -139,6 +139,6 @@ fn bytes_to_make(take edge: Edge<Int>) -> Int {
 
 test "a new automaton takes no more memory than the README says" {
   grid_bytes = bytes_to_make(:fixed(0))
-  expect grid_bytes <= 256 * 256 * (3 * 8 + 3)
+  expect grid_bytes <= 256 * 256 * (3 * 8 + 1)
   expect bytes_to_make(:wrap) - grid_bytes <= 4 * 255 * 120
 }
