@@ -46,6 +46,10 @@ test "hexagons are mirrored about the outermost centers" {
   expect picture(hexagons(3, 2, :mirror), 1) == ["ddefe", "babcc", "ddefe", "babcc"]
 }
 
+test "a single row of hexagons is mirrored about both of its end cells" {
+  expect picture(hexagons(4, 1, :mirror), 2)[2] == "cbabcdcb"
+}
+
 fn cylinder(x: Int, y: Int, width: Int, height: Int) -> Source<Char> {
   if 0 <= y < height { :cell(x.floor_mod(width), y) } else { :value('#') }
 }
