@@ -78,9 +78,11 @@ pub fn Layout.beyond_edge(self, x: Int, y: Int) -> Source<Cell> {
     is_mirror_image(row, y, @height - 1) and match @neighborhood.tiling {
       :square => is_mirror_image(column, x, @width - 1)
 
-      // A single row has no odd row for a center to land in.
-      :hexagonal =>
-        @height == 1 or is_mirror_image(half_cells(column, row), half_cells(x, y), 2 * @width - 1)
+      // A single row ends at its own last center, and an image that lands between two centers shows
+      // the one on its left.
+      :hexagonal if @height == 1 => is_mirror_image(2 * column, half_cells(x, y), 2 * @width - 2)
+        or is_mirror_image(2 * column + 1, half_cells(x, y), 2 * @width - 2)
+      :hexagonal => is_mirror_image(half_cells(column, row), half_cells(x, y), 2 * @width - 1)
     }
   }
 
