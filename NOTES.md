@@ -18,5 +18,6 @@
 ## Other rules
 - A cell isn't its own neighbor in the built-in neighborhoods. A custom one may list (0, 0), or an offset twice.
 - A look that's longer than the grid wraps or bounces as often as it takes, so on a small grid a cell may see itself, or one neighbor twice.
+- Above and below a single row of mirrored hexagons, a place lies between two cells, and shows the left one.
 - A step counts as a generation even if it changes nothing, and an edit doesn't.
 - A copy of an automaton is independent of the original, and remembers the same past.

@@ -109,7 +109,7 @@ These are proved, for grids of Ints under any rule and any edge, and for the cel
 - `new` gives every cell its value, and `filled_by` puts each in its place, which is proved for a function that reads a list.
 - `get` returns the cell at its place, or none exactly when that's outside the grid. `set` changes no cell but its own, and fails exactly when that's outside the grid.
 - A built-in neighborhood has exactly the other cells within its radius, each once and in reading order. An offset leads the same way from every row.
-- Each edge shows what the table above says, and wrapping, mirrored and nearest edges always show a cell of the grid. For mirrored hexagons in a single row, the choice of cell is only tested.
+- Each edge shows what the table above says, and wrapping, mirrored and nearest edges always show a cell of the grid.
 
 **Only tested**
 - The work that each edit and step does apart from its visits, which doesn't grow with the quiet area or with what came before, and the `visited` that it reports. tests/cost.tests counts the work, and the memory of a new grid.

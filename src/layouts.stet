@@ -1,6 +1,6 @@
 // A grid's size and edge, which decide what a cell sees when it looks at any place.
 
-import ./neighborhoods { Neighborhood, Offset, Tiling, half_cells, max_side }
+import ./neighborhoods { Neighborhood, Offset, half_cells, max_side }
 
 pub type Side = Int where 1 <= it <= max_side
 
@@ -95,10 +95,7 @@ pub fn Layout.beyond_edge(self, x: Int, y: Int) -> Source<Cell> {
 
   match @edge {
     :wrap => :cell(x.floor_mod(@width), y.floor_mod(@height))
-    :mirror => {
-      row = reflect(y, @height - 1)
-      :cell(mirrored_column(@neighborhood.tiling, x, y, @width), row)
-    }
+    :mirror => :cell(@mirrored_column(x, y), reflect(y, @height - 1))
     :nearest => :cell(x.clamp(0, @width - 1), y.clamp(0, @height - 1))
     :fixed(value) => :value(value)
     :custom(source_of) => source_of(x, y)
@@ -106,10 +103,11 @@ pub fn Layout.beyond_edge(self, x: Int, y: Int) -> Source<Cell> {
 }
 
 // Hexagons are reflected in half cells, since that's how far apart their columns of centers are.
-fn mirrored_column(tiling: Tiling, x: Int, y: Int, width: Side) -> Int {
-  match tiling {
-    :square => reflect(x, width - 1)
-    :hexagonal => reflect(2 * x + y.floor_mod(2), 2 * width - 1) / 2
+// The rightmost center is in an odd row, if the grid has one.
+fn Layout.mirrored_column(self, x: Int, y: Int) -> Int {
+  match @neighborhood.tiling {
+    :square => reflect(x, @width - 1)
+    :hexagonal => reflect(2 * x + y.floor_mod(2), 2 * (@width - 1) + Int(@height > 1)) / 2
   }
 }
 

@@ -65,7 +65,10 @@ fn Model.shown_at(self, x: Int, y: Int) -> Source<Int> {
     :mirror => {
       column = match @layout.neighborhood.tiling {
         :square => bounced(x, width - 1)
-        :hexagonal => bounced(2 * x + Int(is_odd(y)), 2 * width - 1) / 2
+        :hexagonal => {
+          last_center = if height == 1 { 2 * width - 2 } else { 2 * width - 1 }
+          bounced(2 * x + Int(is_odd(y)), last_center) / 2
+        }
       }
 
       :cell(column, bounced(y, height - 1))
