@@ -4,7 +4,8 @@
 - **May the rule differ from one step to the next?** The spec passes it to each step, so we take it that it may. A step whose rule isn't the last step's revisits every cell, and starts looking for a repeat afresh.
 - **How soon must a repeat be reported?** The spec doesn't say. Reporting it at once would take memory for every past generation, so the report may come late, within the bounds that README.md gives.
 - **Where does a mirror stand?** We put it through the centers of the outermost cells, the one place where it fits hexagons too. The other common reading, in which the outermost cell sees itself, is the `nearest` edge.
-- **Are two values that are `==` the same?** We take them to be, for cells and for a rule's settings, and keep the earlier one. It shows only with values such as 0.0 and -0.0, or two Maps in different orders.
+- **Are two values that are `==` the same?** We take them to be, for cells and for a rule's settings, and keep the earlier one. It shows only with values such as 0.0 and -0.0, or two Maps in different orders, under a rule that tells them apart. Then the grid can differ from a full update's, and a repeat can go on being reported after the grid has left it. And since a NaN isn't `==` to itself, a cell that holds one always counts as changed, and a setting as a new rule. Stet has no finer comparison at run time, so the alternative is to ask each user for one. The rules below all go by `==`.
+- **How large a radius has to be cheap?** Every look through the edge is listed, whatever the edge, so memory grows with the cube of the radius, to 1.2 GB at 50 on 256 × 256. The alternative is to work out a built-in edge's readers at each change, which takes code and a proof for each edge.
 
 ## Rules that must always hold
 1. Every cell reads only the previous generation, so the order of visits never matters.

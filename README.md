@@ -41,9 +41,9 @@ demo/main.stet is a longer program, with a forest fire on hexagons.
 | `set(x, y, cell)` | Replaces a cell between steps, and fails outside the grid. An edit isn't among the next step's changes. |
 | `cells`, `generation`, `layout()` | The whole grid in reading order, the number of steps so far, and the layout. |
 
-**Cells** can be of any type that can be copied and compared with `==`, and values that are equal count as the same. So a cell whose next state equals its current one is left alone, even if that's 0.0 against -0.0. A NaN equals nothing, so a grid that holds one never freezes or repeats.
+**Cells** can be of any type that can be copied and compared with `==`, and values that are equal count as the same. So a cell whose next state equals its current one is left alone, even if that's 0.0 against -0.0. If a rule tells equal values apart, by a zero's sign or a Map's order, then the grid can differ from a plain loop's, and can leave a cycle that's still reported. A NaN equals nothing, so a grid that holds one never freezes or repeats. To be exact about floats, wrap them in a type whose own `equals` compares their `bits()`.
 
-**Rules** are named functions and not closures, which keeps them pure. Pass a setting as in `world.step(burn(_, _, burn_time))`. The rule or its settings may differ from one step to the next, and that step then visits every cell. Settings are compared with `==`, and if they're equal, the earlier ones stay in force. For randomness, or behavior that depends on the place, keep a seed or the terrain in the cell. To go on after a rule panics, step a copy inside `tasks.isolated`, and keep it if the step returns.
+**Rules** are named functions and not closures, which keeps them pure. Pass a setting as in `world.step(burn(_, _, burn_time))`. The rule or its settings may differ from one step to the next, and that step then visits every cell. Settings are compared with `==`, and if they're equal, the earlier ones stay in force. A NaN among them makes every step's rule a new one, so nothing is skipped and no repeat is found. For randomness, or behavior that depends on the place, keep a seed or the terrain in the cell. To go on after a rule panics, step a copy inside `tasks.isolated`, and keep it if the step returns.
 
 **Neighborhoods** are `Neighborhood.moore(radius)`, `von_neumann(radius)` and `hexagonal(radius)`, which give a rule its neighbors in reading order. The radius defaults to 1. For your own, list the offsets in the order that you want, as in `Neighborhood { tiling: :square, offsets: [Offset { dx: -1, dy: 0 }, Offset { dx: 1, dy: 0 }] }`.
 
@@ -77,7 +77,7 @@ For diffusion that has to keep its total, use `:wrap`, or `:nearest` with `moore
 
 ## Cost
 
-The first step visits every cell. After that, a step visits only the cells that changed and those that read them. The step that finds a repeat also compares two whole grids.
+The first step visits every cell. After that, a step visits only the cells that changed and those that read them. The step that finds a repeat also compares two whole grids. Every step copies and compares the rule's settings, so wrap a large table in `Frozen`, which saves the copy, and the comparison too unless it holds floats.
 
 So the package pays off where most of the grid is quiet. Where it's all busy, a hand-written loop is faster, and the cheaper the rule, the wider the gap. These times are from an optimized build of test/large.stet:
 
@@ -87,7 +87,7 @@ So the package pays off where most of the grid is quiet. Where it's all busy, a 
 | Life on 1000 × 1000, from a random soup | 20 ms | twice as long |
 | Diffusion of floats on 512 × 512 with four neighbors, where every cell changes | 10 ms | 9 to 35 times as long, by how tight the loop is; about 25 for the one in that file |
 
-An automaton holds three copies of the grid and about 1 more byte a cell. Each cell that's seen through the edge takes about 100 bytes more, and an index for each look at it beyond the first few. A step also needs an index for each cell that it visits, and a `Change` for each that it changes. Neighbors are copied for the rule, so wrap a large cell in `Frozen`. A side can be from 1 to 2^31 - 1 cells.
+An automaton holds three copies of the grid and about 1 more byte a cell. Each cell that's seen through the edge takes about 100 bytes more, and an index for each look at it beyond the first few. That adds up at a large radius: wrapping 256 × 256 takes about 20 MB at radius 13, and 1.2 GB at 50. A step also needs an index for each cell that it visits, and a `Change` for each that it changes. Neighbors are copied for the rule, so wrap a large cell in `Frozen`. A side can be from 1 to 2^31 - 1 cells.
 
 ## What's proved, and what's tested
 
@@ -120,4 +120,4 @@ These are proved, for grids of Ints under any rule and any edge, and for the cel
 
 The main test, tests/agreement.tests, runs random layouts, rules and edits beside a slow model that updates every cell and remembers every grid. Its grids go up to 90 × 70 or 300 on one side, with the built-in neighborhoods up to radius 3 and others of up to 24 offsets.
 
-**Checked at run time** are the indexes and arithmetic that aren't proved safe, and the ranges of sides and offsets, which panic if they're broken.
+**Checked at run time** are the indexes and arithmetic that aren't proved safe, and the ranges of sides and offsets, which panic if they're broken. So a program that says `must not panic` can't use the package, though one that says `must only panic explicitly` can.

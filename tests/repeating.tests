@@ -112,3 +112,24 @@ test "a grid with a NaN never equals an earlier one, and can once the NaN is gon
 }
 
 fn subtract_from(cell: F64, _neighbors: [F64], total: F64) -> F64 { total - cell }
+
+// The README's way to tell floats apart by their bits.
+type Bits { value: F64 }
+
+Bits is Equal {
+  fn equals(self, other: Bits) -> Bool { @value.bits() == other.value.bits() }
+}
+
+fn negate_numbers(cell: Bits, _neighbors: [Bits], no_data: Bits) -> Bits {
+  if cell == no_data { cell } else { Bits { value: -cell.value } }
+}
+
+test "with an `equals` of its own, a NaN can be a quiet cell or a setting, and a zero can turn" {
+  no_data = Bits { value: 0.0 / 0.0 }
+  layout = Layout<Bits> { width: 3, height: 1, neighborhood: Neighborhood.moore(0), edge: :wrap }
+  var world = Automaton(layout, no_data)
+  expect settle(edit world, negate_numbers(_, _, no_data)) == (:frozen, 1)
+  world.set(0, 0, Bits { value: 0.0 })
+  expect settle(edit world, negate_numbers(_, _, no_data)) == (:repeating(2), 3)
+  expect world.step(negate_numbers(_, _, no_data)).visited == 1
+}
