@@ -109,7 +109,6 @@ fn Snapshot.note_write(edit self, cells: [Cell], index: Size, cell: Cell) {
     before = (old self).differences(cells)
     differs = @cells[index] != cell
     prove @differences(cells.with_item_at(index, cell)) == before.with_item_at(index, differs)
-    count_with(before, index, differs, it => it)
   }
 }
 
@@ -131,10 +130,6 @@ fn Snapshot.age_if_equal(self, cells: [Cell]) -> Int? {
 
   if @differing_count > 0 { return none }
   for at in 0..cells.size.ceil_div(block_size) {
-    invariant if @follows(cells) {
-      every index in 0..min(at * block_size, cells.size) { @cells[index] == cells[index] }
-    }
-
     if not @is_block_equal(cells, at) { return none }
   }
 

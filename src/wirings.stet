@@ -86,12 +86,6 @@ fn find_edge_readers<Cell: Owned + Copy>(
 
   var readers = Map<Size, List<Size>>()
   for reader in 0..layout.cell_count() {
-    invariant if fits {
-      every done in 0..reader {
-        every offset in layout.neighborhood.offsets { is_listed(readers, layout, done, offset) }
-      }
-    }
-
     (x, y) = layout.position_of(reader)
     if forward.covers(x, y) { continue }
     for at, offset in layout.neighborhood.offsets {
