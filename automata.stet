@@ -4,7 +4,7 @@ pub module
 
 // Keep `proved require` out of this package, and keep claims about every value off its generic
 // types. A user's release would have to prove those again for their own cell and rule, and that
-// often fails. Use a claim with a condition, such as `is_valid`. test/release.sh checks this.
+// often fails. Use a claim with a condition, such as `is_valid`. The scripts in test/ check this.
 
 import ./src/cell_sets { CellSet, is_ascending }
 import ./src/layouts
