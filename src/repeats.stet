@@ -130,6 +130,11 @@ fn Snapshot.age_if_equal(self, cells: [Cell]) -> Int? {
 
   if @differing_count > 0 { return none }
   for at in 0..cells.size.ceil_div(block_size) {
+    // The blocks so far are equal. Without this, the proof needs a long search.
+    invariant if @follows(cells) {
+      every index in 0..min(at * block_size, cells.size) { @cells[index] == cells[index] }
+    }
+
     if not @is_block_equal(cells, at) { return none }
   }
 
