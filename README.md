@@ -87,7 +87,7 @@ So the package pays off where most of the grid is quiet. Where it's all busy, a 
 | Life on 1000 × 1000, from a random soup | 20 ms | twice as long |
 | Diffusion of floats on 512 × 512 with four neighbors, where every cell changes | 10 ms | 9 to 35 times as long, by how tight the loop is; about 25 for the one in that file |
 
-An automaton holds three copies of the grid and about 1 more byte a cell. Each cell that's seen through the edge takes about 100 bytes more, and an index for each look at it beyond the first few. That adds up at a large radius: wrapping 256 × 256 takes about 20 MB at radius 13, and 1.2 GB at 50. A step also needs an index for each cell that it visits, and a `Change` for each that it changes. Neighbors are copied for the rule, so wrap a large cell in `Frozen`. A side can be from 1 to 2^31 - 1 cells.
+An automaton holds three copies of the grid and about 1 more byte a cell. Each cell that's seen through the edge takes about 100 bytes more, and an index for each look at it beyond the first few. That adds up at a large radius: wrapping 256 × 256 takes about 20 MB at radius 13, and 1.2 GB at 50. A step also needs an index for each cell that it visits, and a `Change` for each that it changes. Neighbors are copied for the rule, so wrap a large cell in `Frozen`. A side can be from 1 to 2^31 - 1 cells, but a grid or a radius that's far too large for memory panics at once, as a list of that size would.
 
 ## What's proved, and what's tested
 
@@ -114,6 +114,7 @@ These are proved, for grids of Ints under any rule and any edge, and for the cel
 **Only tested**
 - The work that each edit and step does apart from its visits, which doesn't grow with the quiet area or with what came before, and the `visited` that it reports. tests/cost.tests counts the work, and the memory of a new grid.
 - The times above. test/large.stet fails only if one is several times worse, beside another from the same run. The memory of a running grid was measured by hand.
+- That what's far too large for memory panics at once, in tests/oversized.tests.
 - Which edges keep a diffusing total, in tests/diffusion.tests.
 - Going on after a real panic, by `tasks.isolated`.
 - That a program which imports the package can be released, with its own cell type, a rule that might panic, and claims of its own. test/release.sh and test/importers.sh release some, and this page's example.

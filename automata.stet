@@ -108,11 +108,14 @@ pub fn Automaton.filled_by(
 
   claim fails == not (old layout).is_valid()
 
+  // The room comes first, so that a grid that's too large stops here, before each cell is wired.
+  var cells = List<Cell>()
+  cells.reserve(layout.cell_count())
   wiring = Wiring(layout)
-  cells = List.filled_by(layout.cell_count(), index => {
+  for index in 0..layout.cell_count() {
     (x, y) = layout.position_of(index)
-    cell_at(x, y)
-  })
+    cells.push(cell_at(x, y))
+  }
 
   Automaton { awake: CellSet(cells.size), repeats: RepeatFinder(cells), wiring, cells }
 }

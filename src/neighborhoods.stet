@@ -56,7 +56,9 @@ pub fn Neighborhood.hexagonal(radius: Radius = 1) -> Neighborhood {
 }
 
 fn offsets_within(radius: Radius, is_wanted: pure fn(Distance, Distance) -> Bool) -> List<Offset> {
+  // Even von Neumann's has this many, so a radius that's too large stops here, before the search.
   var offsets = List<Offset>()
+  offsets.reserve(2 * radius * (radius + 1))
   for dy in -radius..radius + 1 {
     for dx in -radius..radius + 1 {
       invariant every offset: Offset {
