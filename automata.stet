@@ -90,6 +90,12 @@ pub fn Automaton.new(take layout: Layout<Cell>, cell: Cell) -> Automaton<Cell> f
     result.is_valid() and every filled in result.cells { identical(filled, cell) }
   }
 
+  claim if succeeds {
+    identical(result.layout(), old layout) and result.generation == 0
+  }
+
+  claim fails == not (old layout).is_valid()
+
   Automaton.filled_by(layout, (_, _) => cell)
 }
 
