@@ -46,9 +46,10 @@ pub fn Layout.cell_count(self) -> Size { @width * @height }
 
 pub fn Layout.contains(self, x: Int, y: Int) -> Bool { 0 <= x < @width and 0 <= y < @height }
 
-// Cells are numbered in reading order.
+// Numbers a place in reading order, without checking that it's inside the grid.
 pub fn Layout.index_of(self, x: Int, y: Int) -> Size { y * @width + x }
 
+// Returns the column and row of an index, without checking that the grid has it.
 pub fn Layout.position_of(self, index: Size) -> (Int, Int) { (index % @width, index / @width) }
 
 pub fn Layout.has_uneven_seam(self) -> Bool {
