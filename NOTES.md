@@ -1,20 +1,19 @@
 # Notes
 
 ## Open questions about the spec
-- **May the rule differ from one step to the next?** The spec passes it to each step, so we take it that it may. A step whose rule isn't the last step's revisits every cell, and starts looking for a repeat afresh.
-- **How soon must a repeat be reported?** The spec doesn't say. Reporting it at once would take memory for every past generation, so the report may come late, within the bounds that README.md gives.
-- **Where does a mirror stand?** We put it through the centers of the outermost cells, the one place where it fits hexagons too. The other common reading, in which the outermost cell sees itself, is the `nearest` edge.
-- **Are two values that are `==` the same?** We take them to be, for cells and for a rule's settings, and keep the earlier one. It shows only with values such as 0.0 and -0.0, or two Maps in different orders, under a rule that tells them apart. Then the grid can differ from a full update's, and a repeat can go on being reported after the grid has left it. And since a NaN isn't `==` to itself, a cell that holds one always counts as changed, and a setting as a new rule. Stet has no finer comparison at run time, so the alternative is to ask each user for one. The rules below all go by `==`.
-- **How large a radius has to be cheap?** Every look through the edge is listed, whatever the edge, so memory grows with the cube of the radius, to 1.2 GB at 50 on 256 × 256. The alternative is to work out a built-in edge's readers at each change, which takes code and a proof for each edge.
+- **May the report gain a field?** It has to say how many cells were uncertain, even under a plain rule, and programs with plain rules have to build unchanged. We gave `Report` the field `uncertain`, which defaults to 0, so code that reads, builds or compares reports is unaffected. But a pattern that lists all three old fields now needs a `..`, and a report that's printed whole shows the fourth. The alternative is a second type of report for steps by chance, which no code could share with the first.
 
 ## Rules that must always hold
-1. Every cell reads only the previous generation, so the order of visits never matters.
-2. Skipping quiet areas gives exactly the grid that updating everything would, whatever the neighborhood and the edge, and even after I edit cells or switch rules, or a rule's panic cuts a step short.
+These all go by `==`: values that are equal are the same.
+1. Every cell reads only the previous generation, and its luck depends only on the seed, the generation and its place. So the order of visits never matters, and the same start, rules, edits and seeds give the same run in every build.
+2. Skipping quiet areas gives exactly the grid that updating everything would, whatever the neighborhood and the edge, and even after I edit cells or switch rules or seeds, or a rule's panic cuts a step short.
 3. The changes that a step returns are exactly the cells that changed, each once.
-4. I'm told that the grid has frozen exactly when a step changes nothing.
-5. A repeat is announced only after two whole grids compare equal, and a grid that repeats is always found out, as soon after an edit or a new rule as from a fresh start.
-6. A quiet area costs nothing: a step revisits only the cells that changed and those that read them, and its time doesn't grow with the rest of the grid or the length of the run. Only a step that has a new rule, or that finds a repeat, goes over the whole grid, and an edit never does.
-7. A program that imports the package can be released with nothing of the package's to prove, whatever its cell type, and even if its rule might panic or it has claims of its own.
+4. I'm told that the grid has frozen exactly when a step changes nothing and has no uncertain cell.
+5. A repeat is announced only after two whole grids compare equal, with no uncertain cell in any step between them. A grid that repeats is always found out, as soon after an edit, a new rule or the last uncertain cell as from a fresh start. So I'm never told that a grid has frozen or is repeating while luck could still take it somewhere else.
+6. A quiet area costs nothing: a step revisits only the cells that changed, those that read them and those that were uncertain, and its time doesn't grow with the rest of the grid or the length of the run. Only a step that has a new rule, or that finds a repeat, goes over the whole grid. An edit never does, and a new seed isn't a new rule.
+7. A program that imports the package can be released with nothing of the package's to prove, whatever its cell type and its kind of rule, and even if its rule might panic or it has claims of its own.
+8. A state with no weight is never chosen.
+9. A step that fails for bad weights leaves the automaton as if it had never been tried.
 
 ## Other rules
 - A cell isn't its own neighbor in the built-in neighborhoods. A custom one may list (0, 0), or an offset twice.
@@ -22,3 +21,6 @@
 - Above and below a single row of mirrored hexagons, a place lies between two cells, and shows the left one.
 - A step counts as a generation even if it changes nothing, and an edit doesn't.
 - A copy of an automaton is independent of the original, and remembers the same past.
+- A list with several faults is refused for its first bad weight, and for its total only if every weight is good. Minus infinity counts as negative, and -0.0 as zero.
+- If the states with weights above zero are all equal, the first of them is chosen, whatever the luck.
+- A NaN that's a list's only possible state is certain. Listed twice, it's uncertain, since it doesn't equal itself.
