@@ -7,6 +7,7 @@ pub module
 // often fails. Use a claim with a condition, such as `is_valid`. The scripts in test/ check this.
 
 import ./src/cell_sets { CellSet, is_ascending }
+import ./src/chances { Luck, pick }
 import ./src/layouts
 import ./src/neighborhoods
 import ./src/repeats { RepeatFinder, has_no_overdue_cycle, has_repeat }
@@ -26,6 +27,9 @@ pub type Edge<Cell> = layouts.Edge<Cell>
 pub type Layout<Cell: Owned + Copy> = layouts.Layout<Cell>
 pub type LayoutError = layouts.LayoutError
 pub type Change<Cell> = updates.Change<Cell>
+pub type Chance<Cell> = chances.Chance<Cell>
+pub type BadWeights = chances.BadWeights
+pub type WeightProblem = chances.WeightProblem
 
 // Returns a cell's next state, given its state and its neighbors' in the neighborhood's order.
 // It's a stored function and not a closure, so it's pure, and a step can tell whether it's the rule
@@ -254,4 +258,19 @@ fn Automaton.begin_step(edit self, take rule: Rule<Cell>) -> (Rule<Cell>, List<S
 fn status_of(change_count: Size, period: Int?) -> Status {
   if change_count == 0 { return :frozen }
   if period is some(steps) { :repeating(steps) } else { :changing }
+}
+
+// Returns the list that gives one state for certain.
+pub fn certain<Cell: Owned>(take state: Cell) -> List<Chance<Cell>> { [(state, 1.0)] }
+
+// Returns the state that a list yields at a column and a row, in a step by chance that's given this
+// seed and begins at this generation.
+pub fn choose<Cell: Owned + Copy + Equal>(
+  possible: [Chance<Cell>],
+  seed: i128,
+  generation: Int,
+  x: Int,
+  y: Int,
+) -> Cell fails BadWeights {
+  possible[pick(possible, Luck(seed, generation), x, y).at].0
 }

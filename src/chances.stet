@@ -1,0 +1,95 @@
+// A cell's possible next states, each with a weight, and how luck chooses among them.
+
+import random
+
+// A state, and its weight.
+pub type Chance<Cell> = (Cell, F64)
+
+pub type WeightProblem = empty | negative | infinite | not_a_number | zero_total | infinite_total
+
+// The cell at this column and row was given a list that can't be chosen from.
+pub data BadWeights { x: Int, y: Int, problem: WeightProblem }
+
+BadWeights is Shown {
+  fn text(self) -> Text {
+    fault = match @problem {
+      :empty => "no possible state"
+      :negative => "a negative weight"
+      :infinite => "an infinite weight"
+      :not_a_number => "a weight that isn't a number"
+      :zero_total => "weights that add up to zero"
+      :infinite_total => "weights that add up to infinity"
+    }
+
+    "the cell at ({@x}, {@y}) has {fault}"
+  }
+}
+
+// The luck of one generation under one seed. Users replay runs by it, so it must never change.
+pub type Luck { key: u64 }
+
+pub fn Luck.new(seed: i128, generation: Int) -> Luck {
+  Luck { key: stir(stir(u64.wrap(seed), Int(seed >> 64)), generation) }
+}
+
+// Returns a number that's at least 0 and less than 1, in steps of 2^-53.
+fn Luck.at(self, x: Int, y: Int) -> F64 {
+  var rng = random.stream(stir(@key, y), x)
+  rng.float()
+}
+
+// Each number is mixed in on its own, so that a change in one can't make up for a change in
+// another.
+fn stir(key: u64, number: Int) -> u64 {
+  var rng = random.stream(key, number)
+  rng.next()
+}
+
+// The position of the state that was chosen, and whether other luck could have led to another.
+pub data Pick { at: Size, is_uncertain: Bool }
+
+// Chooses for the cell at this column and row.
+pub fn pick<Cell: Equal>(chances: [Chance<Cell>], luck: Luck, x: Int, y: Int) -> Pick
+    fails BadWeights {
+  if problem_with(chances) is some(problem) { fail BadWeights { x, y, problem } }
+  first = chances.find_where(((_, weight)) => weight > 0.0) else panic("the total is above zero")
+  is_uncertain =
+    chances[first + 1..].any(((state, weight)) => { weight > 0.0 and state != chances[first].0 })
+
+  Pick {
+    at: if is_uncertain { landing(chances, first, luck.at(x, y)) } else { first },
+    is_uncertain,
+  }
+}
+
+fn problem_with<Cell>(chances: [Chance<Cell>]) -> WeightProblem? {
+  if chances.is_empty() { return :empty }
+  for (_, weight) in chances {
+    if weight.is_nan() { return :not_a_number }
+    if weight < 0.0 { return :negative }
+    if not weight.is_finite() { return :infinite }
+  }
+
+  total = total_of(chances)
+  if total == 0.0 { :zero_total } else if total.is_finite() { none } else { :infinite_total }
+}
+
+fn total_of<Cell>(chances: [Chance<Cell>]) -> F64 {
+  var total = 0.0
+  for (_, weight) in chances { total += weight }
+  total
+}
+
+// The states' shares lie end to end from 0 to 1, and this returns the one that the roll lands in.
+// `first` is the first that has any weight.
+fn landing<Cell>(chances: [Chance<Cell>], first: Size, roll: F64) -> Size {
+  total = total_of(chances)
+  var landed = first, passed = 0.0
+  for at, (_, weight) in chances {
+    // Scaling the roll up to the total instead would round it badly if the weights are tiny.
+    if weight > 0.0 and passed / total <= roll { landed = at }
+    passed += weight
+  }
+
+  landed
+}
