@@ -12,7 +12,8 @@ import ./src/layouts
 import ./src/neighborhoods
 import ./src/repeats { RepeatFinder, has_no_overdue_cycle, has_repeat }
 import ./src/updates {
-  is_near_a_change, is_quiet, lists_changes, outcome, sleepers_are_quiet, sleepers_stay_quiet,
+  AnyRule, Draw, is_near_a_change, is_quiet, lists_changes, outcome, sleepers_are_quiet,
+  sleepers_stay_quiet,
 }
 import ./src/wirings { Wiring }
 
@@ -36,11 +37,15 @@ pub type WeightProblem = chances.WeightProblem
 // that the last step had. To give one a setting, store that with it, as in `diffuse(_, _, rate)`.
 pub type Rule<Cell> = fn(Cell, [Cell]) -> Cell
 
+// Returns a cell's possible next states, each with a weight, as in `[(:fire, 0.3), (:tree, 0.7)]`.
+// It's given what a plain rule is, and takes settings in the same way.
+pub type ChanceRule<Cell> = fn(Cell, [Cell]) -> List<Chance<Cell>>
+
 // Where the grid is heading, if it's left to the same rule with no edits.
 pub type Status =
-  // The step changed something, and no repeat has been found so far.
+  // The step changed something or had an uncertain cell, and no repeat has been found so far.
   | changing
-  // The step changed nothing.
+  // The step changed nothing, and had no uncertain cell.
   | frozen
   // The grid goes through a cycle of this many generations, which is at least 2.
   | repeating(Int)
@@ -52,6 +57,8 @@ pub data Report<Cell> {
   // How many cells the rule was run on.
   visited: Size,
   status: Status,
+  // How many cells had two unequal states with weights above zero, whichever was chosen.
+  uncertain: Size = 0,
 }
 
 pub data OutsideGrid { x: Int, y: Int }
@@ -66,8 +73,8 @@ pub type Automaton<Cell: Owned + Copy + Equal> {
   pub readonly cells: List<Cell>,
   // How many steps have been taken.
   pub readonly generation: Int = 0,
-  last_rule: Rule<Cell>? = none,
-  // The cells that `last_rule` might change. It would leave every other cell as it is.
+  last_rule: AnyRule<Cell>? = none,
+  // The cells that `last_rule` might change. It would leave every other cell as it is, for certain.
   awake: CellSet,
   repeats: RepeatFinder<Cell>,
 }
@@ -81,7 +88,7 @@ pub spec fn Automaton.is_valid(self) -> Bool {
     and @cells.size == @wiring.layout.width * @wiring.layout.height
     and @repeats.follows(@cells)
     and identical(@repeats.history.last(), some(@cells))
-    and if @last_rule is some(rule) {
+    and if @last_rule is some(:plain(rule)) {
       sleepers_are_quiet(@wiring.layout, @cells, @awake, rule)
     } else {
       true
@@ -171,7 +178,7 @@ pub fn Automaton.set(edit self, x: Int, y: Int, take cell: Cell) fails OutsideGr
   @repeats.write(edit @cells, index, cell)
   @wiring.wake(index, edit @awake)
   @repeats.restart(@cells)
-  proof if (old self).is_valid() and @last_rule is some(rule) {
+  proof if (old self).is_valid() and @last_rule is some(:plain(rule)) {
     sleepers_stay_quiet(@wiring.layout, old @cells, @cells, @awake, rule)
   }
 }
@@ -180,7 +187,12 @@ pub fn Automaton.set(edit self, x: Int, y: Int, take cell: Cell) fails OutsideGr
 // current one keeps the current one, and likewise a rule that's equal to the last one.
 pub fn Automaton.step(edit self, take rule: Rule<Cell>) -> ignorable Report<Cell> {
   spec was_valid = (old self).is_valid()
-  spec used = if old @last_rule is some(last) and last == old rule { last } else { old rule }
+  spec is_same_rule = old @last_rule == some(:plain(old rule))
+  spec used = if old @last_rule is some(:plain(last)) and last == old rule {
+    last
+  } else {
+    old rule
+  }
 
   // Every cell, skipped or not, ends up as the rule says from the previous generation alone.
   claim if was_valid {
@@ -193,13 +205,11 @@ pub fn Automaton.step(edit self, take rule: Rule<Cell>) -> ignorable Report<Cell
   claim if was_valid { lists_changes(result.changes, @layout(), old @cells, used) }
   claim (result.status is :frozen) == result.changes.is_empty()
   claim identical(@layout(), (old self).layout()) and @generation == old @generation + 1
-  claim identical(@last_rule, some(used))
+  claim identical(@last_rule, some(:plain(used)))
 
   // Under the last step's rule, only the cells that are awake are visited. And only those that
   // change or read a change are left awake.
-  claim before Wiring.gather(_, _, index, _) {
-    old @last_rule != old rule or (old @awake).has(index)
-  }
+  claim before Wiring.gather(_, _, index, _) { not is_same_rule or (old @awake).has(index) }
 
   claim every index: Int {
     if was_valid and @awake.has(index) { is_near_a_change(result.changes, @layout(), index) }
@@ -211,7 +221,7 @@ pub fn Automaton.step(edit self, take rule: Rule<Cell>) -> ignorable Report<Cell
   claim if was_valid and result.status is :changing { has_no_overdue_cycle(@repeats.history) }
   claim identical(
     @repeats.history,
-    (if old @last_rule == old rule { old @repeats.history } else { [old @cells] }) + [@cells],
+    (if is_same_rule { old @repeats.history } else { [old @cells] }) + [@cells],
   )
 
   (in_force, due) = @begin_step(rule)
@@ -223,10 +233,10 @@ pub fn Automaton.step(edit self, take rule: Rule<Cell>) -> ignorable Report<Cell
     sleepers_stay_quiet(@wiring.layout, old @cells, @cells, @awake, in_force)
   }
 
-  @last_rule = in_force
+  @last_rule = :plain(in_force)
   @generation += 1
   @repeats.note_step(@cells, is_frozen: changes.is_empty())
-  Report { status: status_of(changes.size, @repeats.period), changes, visited: due.size }
+  Report { status: status_of(changes.is_empty(), @repeats.period), changes, visited: due.size }
 }
 
 // Returns the rule to run and the cells to run it on. If the rule panics, the automaton is left as
@@ -236,7 +246,7 @@ fn Automaton.begin_step(edit self, take rule: Rule<Cell>) -> (Rule<Cell>, List<S
   claim identical(@wiring, old @wiring)
   claim identical(
     result.0,
-    if old @last_rule is some(last) and last == old rule { last } else { old rule },
+    if old @last_rule is some(:plain(last)) and last == old rule { last } else { old rule },
   )
   claim is_ascending(result.1)
   claim if (old self).is_valid() {
@@ -248,15 +258,53 @@ fn Automaton.begin_step(edit self, take rule: Rule<Cell>) -> (Rule<Cell>, List<S
   // The last rule is taken out until the step is done, so that if it never is, the next step visits
   // every cell.
   awake = @awake.drain()
-  if @last_rule.take() is some(last) and last == rule { return (last, awake) }
+  if @last_rule.take() is some(:plain(last)) and last == rule { return (last, awake) }
 
   // An area that was quiet under one rule needn't be under another.
   @repeats.restart(@cells)
-  (rule, List.filled_by(@cells.size, index => index))
+  (rule, @every_index())
 }
 
-fn status_of(change_count: Size, period: Int?) -> Status {
-  if change_count == 0 { return :frozen }
+// Advances every cell by one generation, to the state that `choose` gives for its list. If a list
+// is bad, this fails for the first such cell in reading order, and changes nothing.
+pub fn Automaton.step_by_chance(
+  edit self,
+  take rule: ChanceRule<Cell>,
+  seed: i128,
+) -> ignorable Report<Cell> fails BadWeights {
+  // This may fail or panic, so nothing is touched until it's over, not even by `begin_step`.
+  luck = Luck(seed, @generation)
+  is_same_rule = @last_rule is some(:chance(last)) and last == rule
+  due = if is_same_rule { @awake.members() } else { @every_index() }
+  in_force = if is_same_rule and @last_rule is some(:chance(last)) { last } else { rule }
+  Draw { changes, uncertain } = take updates.draw_among(due, @wiring, @cells, in_force, luck)
+
+  if not is_same_rule {
+    @last_rule = :chance(rule)
+    @repeats.restart(@cells)
+  }
+
+  @awake.clear()
+  updates.apply(changes, @wiring, edit @cells, edit @awake, edit @repeats)
+  for index in uncertain { @awake.add(index) }
+  @generation += 1
+
+  // The grids before a step that had any luck in it needn't lead the same way again.
+  is_frozen = changes.is_empty() and uncertain.is_empty()
+  if uncertain.is_empty() {
+    @repeats.note_step(@cells, is_frozen)
+  } else {
+    @repeats.restart(@cells)
+  }
+
+  status = status_of(is_frozen, @repeats.period)
+  Report { changes, visited: due.size, status, uncertain: uncertain.size }
+}
+
+fn Automaton.every_index(self) -> List<Size> { List.filled_by(@cells.size, index => index) }
+
+fn status_of(is_frozen: Bool, period: Int?) -> Status {
+  if is_frozen { return :frozen }
   if period is some(steps) { :repeating(steps) } else { :changing }
 }
 

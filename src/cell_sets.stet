@@ -39,6 +39,19 @@ pub fn CellSet.add(edit self, index: Size) {
   @words[at] |= u64(1) << (index % 64)
 }
 
+// Returns what the set holds, in ascending order.
+pub fn CellSet.members(self) -> List<Size> {
+  var members = List<Size>(), in_order = copy @used_words
+  in_order.sort_by_int(at => at)
+  for at in in_order { push_members(@words[at], at, edit members) }
+  members
+}
+
+pub fn CellSet.clear(edit self) {
+  for at in @used_words { @words[at] = 0 }
+  @used_words.clear()
+}
+
 // Empties the set, and returns what it held in ascending order.
 pub fn CellSet.drain(edit self) -> List<Size> {
   claim every index: Int { not @has(index) }

@@ -1,11 +1,16 @@
 // The two halves of a step: working out the changes from one generation, and then making them.
 
 import ./cell_sets { CellSet, is_ascending }
+import ./chances { BadWeights, Chance, Luck, pick }
 import ./layouts { Layout }
 import ./repeats { RepeatFinder }
 import ./wirings { Wiring }
 
 pub data Change<Cell> { x: Int, y: Int, before: Cell, after: Cell }
+
+pub type AnyRule<Cell> =
+  | plain(fn(Cell, [Cell]) -> Cell)
+  | chance(fn(Cell, [Cell]) -> List<Chance<Cell>>)
 
 // Runs the rule on each cell that's due, and returns what it would change.
 pub fn changes_among<Cell: Owned + Copy + Equal>(
@@ -50,6 +55,34 @@ pub fn changes_among<Cell: Owned + Copy + Equal>(
   }
 
   changes
+}
+
+// What a rule of chance would change, and the indexes of the cells that it left to luck.
+pub data Draw<Cell> { changes: List<Change<Cell>>, uncertain: List<Size> }
+
+// Runs a rule of chance on each cell that's due, and chooses from its list.
+pub fn draw_among<Cell: Owned + Copy + Equal>(
+  due: [Size],
+  wiring: Wiring<Cell>,
+  cells: [Cell],
+  rule: fn(Cell, [Cell]) -> List<Chance<Cell>>,
+  luck: Luck,
+) -> Draw<Cell> fails BadWeights {
+  require cells.size == wiring.layout.cell_count()
+
+  var changes = List<Change<Cell>>(), uncertain = List<Size>(), neighbors = List<Cell>()
+  for index in due {
+    wiring.gather(cells, index, edit neighbors)
+    before = cells[index]
+    possible = rule(before, neighbors)
+    (x, y) = wiring.layout.position_of(index)
+    picked = pick(possible, luck, x, y)
+    if picked.is_uncertain { uncertain.push(index) }
+    after = possible[picked.at].0
+    if after != before { changes.push(Change { x, y, before, after }) }
+  }
+
+  Draw { changes, uncertain }
 }
 
 // Makes the changes, and wakes the cells that the next step has to visit because of them.
