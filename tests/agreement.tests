@@ -1,6 +1,7 @@
 // Runs the package beside the model, through random layouts, rules and edits.
 import automata {
-  Automaton, Change, Edge, Layout, Neighborhood, Offset, Rule, Source, Status, Tiling,
+  Automaton, BadWeights, Chance, ChanceRule, Change, Edge, Layout, Neighborhood, Offset, Rule,
+  Source, Status, Tiling, certain,
 }
 import random
 import ./model { Model }
@@ -72,12 +73,47 @@ fn spread(cell: Int, neighbors: [Int]) -> Int { max(cell, neighbors.max() else 0
 // This one changes a cell whose neighbors are all quiet.
 fn fade(cell: Int, _neighbors: [Int]) -> Int { max(cell - 1, 0) }
 
-fn random_rule(edit rng: random.Rng) -> Rule<Int> {
+fn plain_rule(edit rng: random.Rng) -> Rule<Int> {
   match rng.below(5) {
     0 => drift
     1 => spread
     2 => fade
     else => weighted(_, _, 2 + rng.below(3))
+  }
+}
+
+// Equal states are listed apart, and with no neighbors the list is empty.
+fn vote(_cell: Int, neighbors: [Int]) -> List<Chance<Int>> { neighbors.map(state => (state, 1.0)) }
+
+// Its uncertain cells mostly stay as they are.
+fn creep(cell: Int, neighbors: [Int], odds: F64) -> List<Chance<Int>> {
+  [(-1, 0.0), (cell, 1.0 - odds), (spread(cell, neighbors), odds)]
+}
+
+// Chance dies out, and leaves zeros and ones that go around a cycle.
+fn settle(cell: Int, neighbors: [Int]) -> List<Chance<Int>> {
+  if cell > 1 { [(cell - 1, 1), (cell, 2)] } else { certain(drift(cell, neighbors) % 2) }
+}
+
+// Chance comes and goes, and a step may fail after others under the same rule have succeeded.
+fn flicker(cell: Int, neighbors: [Int]) -> List<Chance<Int>> {
+  if cell == 2 { return [(0, 1), (2, 1), (3, F64(2 - drift(0, neighbors)))] }
+  certain(if cell == 0 { 0 } else { cell % 3 + 1 })
+}
+
+type AnyRule = plain(Rule<Int>) | chance(ChanceRule<Int>)
+
+// Which rules a run draws from.
+type Mix = only_plain | with_chance
+
+fn random_rule(edit rng: random.Rng, mix: Mix) -> AnyRule {
+  if mix is :only_plain { return :plain(plain_rule(edit rng)) }
+  match rng.below(5) {
+    0 => :chance(vote)
+    1 => :chance(creep(_, _, [0.1, 0.5, 1.0][rng.below(3)]))
+    2 => :chance(settle)
+    3 => :chance(flicker)
+    else => :plain(plain_rule(edit rng))
   }
 }
 
@@ -102,7 +138,8 @@ fn random_model(edit rng: random.Rng, take layout: Layout<Int>, sparseness: Int)
   Model { layout, rows }
 }
 
-// Keeps every grid since the last edit or new rule, and so sees a repeat the moment it happens.
+// Keeps every grid since the last edit, new rule or uncertain cell, and so sees a repeat the moment
+// it happens.
 type History { first_seen: Map<List<Int>, Int>, steps: Int = 0, first_repeat: Repeat? = none }
 
 type Repeat { step: Int, period: Int }
@@ -125,63 +162,79 @@ fn History.allows(self, status: Status) -> Bool {
 }
 
 // Before each step, there's a new rule with a chance of 1 in `calm`, and likewise some edits.
-fn run_beside_model(edit rng: random.Rng, take start: Model, steps: Int, calm: Int) {
-  var model = start, rule = random_rule(edit rng), history = History(model)
+fn run_beside_model(edit rng: random.Rng, take start: Model, steps: Int, calm: Int, mix: Mix) {
+  var model = start, rule = random_rule(edit rng, mix), history = History(model)
+  var last_rule: AnyRule? = none
   var world = Automaton.filled_by(model.layout, (x, y) => model.rows[y][x])
 
-  // The cells that have changed since the last step began, or none if this rule is yet to be tried.
-  var stirred: Set<(Int, Int)>? = none
+  // The cells that have changed since the last step began, and those that it left to luck.
+  var stirred = Set<(Int, Int)>(), uncertain = Set<(Int, Int)>()
   for _ in 0..steps {
-    if rng.below(calm) == 0 {
-      next_rule = random_rule(edit rng)
-      if next_rule != rule { (history, stirred) = (History(model), none) }
-      rule = next_rule
-    }
-
+    if rng.below(calm) == 0 { rule = random_rule(edit rng, mix) }
     edit_count = if rng.below(calm) == 0 { 1 + rng.below(3) } else { 0 }
     for _ in 0..edit_count {
       (x, y, cell) = (rng.below(model.layout.width), rng.below(model.layout.height), rng.below(4))
       world.set(x, y, cell)
       if replace(edit model.rows[y][x], cell) != cell {
         history = History(model)
-        if edit stirred is some(places) { places.add((x, y)) }
+        stirred.add((x, y))
       }
     }
 
+    due = if last_rule == rule { model.count_due(stirred, uncertain) } else { world.cells.size }
     before = copy model
-    model.step(rule)
-    history.add(model)
-    report = world.step(rule)
+    report = match rule {
+      :plain(plain) => {
+        model.step(plain)
+        uncertain.clear()
+        world.step(plain)
+      }
+      :chance(chance) => {
+        seed = rng.below(5) - 2
+        uncertain = model.step_by_chance(chance, seed) catch failure {
+          expect world.step_by_chance(chance, seed) fails BadWeights(found) and found == failure
+          expect world.cells == model.cells() and world.generation == model.generation
+
+          // Going back to the last rule shows whether the failure left any trace.
+          rule = last_rule else rule
+          continue
+        }
+
+        world.step_by_chance(chance, seed)
+      }
+    }
+
     expect world.cells == model.cells() and report.changes == differences(before, model)
+    expect report.visited == due and report.uncertain == uncertain.size
+    if replace(edit last_rule, rule) != rule { history = History(before) }
+    if uncertain.is_empty() { history.add(model) } else { history = History(model) }
     expect history.allows(report.status)
-    expect report.visited
-      == if stirred is some(places) { model.count_affected_by(places) } else { world.cells.size }
     stirred = Set.of(report.changes.map(change => (change.x, change.y)))
   }
 }
 
-fn run_small(seed: Int, steps: Int, calm: Int) {
+fn run_small(seed: Int, steps: Int, calm: Int, mix: Mix) {
   var rng = random.new(seed)
   model = random_model(edit rng, small_layout(edit rng), sparseness: 10)
-  run_beside_model(edit rng, model, steps, calm)
+  run_beside_model(edit rng, model, steps, calm, mix)
 }
 
 test "every step agrees with the model, through edits and new rules" {
-  run_small(each(0..600), steps: 40, calm: 5)
+  run_small(each(0..600), steps: 40, calm: 5, mix: each(Mix.all))
 }
 
 test "long runs that are seldom disturbed agree with the model" {
-  run_small(each(1000..1150), steps: 400, calm: 500)
+  run_small(each(1000..1150), steps: 400, calm: 500, mix: each(Mix.all))
 }
 
 // The seeds above never change, so this is the test that `stet test --for` explores with.
 test "a run from any seed agrees with the model" (seed: Int) {
-  run_small(seed, steps: 80, calm: 20)
+  for mix in Mix.all { run_small(seed, steps: 80, calm: 20, mix: mix) }
 }
 
 fn run_large(edit rng: random.Rng, take neighborhood: Neighborhood) {
   model = random_model(edit rng, large_layout(edit rng, neighborhood), sparseness: 150)
-  run_beside_model(edit rng, model, steps: 20, calm: 6)
+  run_beside_model(edit rng, model, steps: 20, calm: 6, mix: each(Mix.all))
 }
 
 test "large grids with the built-in neighborhoods agree with the model" {

@@ -1,6 +1,6 @@
 // A quiet area costs nothing. A report's `visited` only counts runs of the rule, so these tests
 // count all the work that's done, in the test runner's own steps, which no machine's speed affects.
-import automata { Automaton, Edge, Layout, Neighborhood, Rule, Side }
+import automata { Automaton, Edge, Layout, Neighborhood, Rule, Side, Chance, certain }
 import runtime
 import sim
 import ./helpers { life }
@@ -93,6 +93,31 @@ fn most_work_after_a_fire(side: Side) -> Int {
 
 test "no step of a frozen grid pays for the fire that once crossed it" {
   expect most_work_after_a_fire(192) == most_work_after_a_fire(64)
+}
+
+// A living cell is uncertain, though it as good as never dies.
+fn linger(is_alive: Bool, _neighbors: [Bool]) -> List<Chance<Bool>> {
+  if is_alive { [(true, 1e15), (false, 1)] } else { certain(false) }
+}
+
+fn refuse(_is_alive: Bool, _neighbors: [Bool]) -> List<Chance<Bool>> { [] }
+
+// Chance dies out halfway through. Neither a new seed nor a failed step may wake the quiet area.
+fn work_of_lingering(side: Side) -> Int {
+  var world = started(side, [])
+  world.set(4, 4, true)
+  world.step_by_chance(linger, 0)
+  expect world.step_by_chance(refuse, 0) fails _
+  work_of(() => {
+    for seed in 0..200 {
+      world.set(4, 4, seed < 100)
+      world.step_by_chance(linger, seed)
+    }
+  })
+}
+
+test "an uncertain cell takes the same work on a large grid as on a small one" {
+  expect work_of_lingering(256) == work_of_lingering(64)
 }
 
 // A run is some spells, each of which makes a few edits and then follows one rule for a while.

@@ -1,8 +1,8 @@
 // A slow automaton that updates every cell in every step. It's written from the spec and the
-// README, and calls none of the package's code.
-import automata { Layout, Offset, Rule, Source }
+// README, and calls none of the package's code but `choose`, for a cell's luck.
+import automata { BadWeights, ChanceRule, Layout, Offset, Rule, Source, choose }
 
-pub data Model { layout: Layout<Int>, rows: List<List<Int>> }
+pub data Model { layout: Layout<Int>, rows: List<List<Int>>, generation: Int = 0 }
 
 pub fn Model.cells(self) -> List<Int> { @rows.flat_map(row => row) }
 
@@ -12,10 +12,36 @@ pub fn Model.step(edit self, take rule: Rule<Int>) {
       rule(@rows[y][x], @layout.neighborhood.offsets.map(offset => @neighbor(x, y, offset)))
     })
   })
+
+  @generation += 1
 }
 
-// Counts the cells that are at one of these places, or that read one.
-pub fn Model.count_affected_by(self, places: Set<(Int, Int)>) -> Int {
+// Returns the places of the uncertain cells. It works from the last cell to the first, since the
+// order mustn't matter.
+pub fn Model.step_by_chance(edit self, take rule: ChanceRule<Int>, seed: Int) -> Set<(Int, Int)> {
+  var next = copy @rows, uncertain = Set<(Int, Int)>(), first_failure: BadWeights? = none
+  for y in reverse 0..@layout.height {
+    for x in reverse 0..@layout.width {
+      neighbors = @layout.neighborhood.offsets.map(offset => @neighbor(x, y, offset))
+      chances = rule(@rows[y][x], neighbors)
+      next[y][x] = choose(chances, seed, @generation, x, y) catch e {
+        first_failure = e
+        continue
+      }
+
+      states = Set.of(chances.filter(chance => chance.1 > 0.0).map(chance => chance.0))
+      if states.size > 1 { uncertain.add((x, y)) }
+    }
+  }
+
+  if first_failure is some(failure) { fail failure }
+  @rows = next
+  @generation += 1
+  uncertain
+}
+
+// Counts the cells that were uncertain, that are at one of these places, or that read one.
+pub fn Model.count_due(self, places: Set<(Int, Int)>, uncertain: Set<(Int, Int)>) -> Int {
   var count = 0
   for y in 0..@layout.height {
     for x in 0..@layout.width {
@@ -23,7 +49,7 @@ pub fn Model.count_affected_by(self, places: Set<(Int, Int)>) -> Int {
         @source(x, y, offset) is :cell(column, row) and places.has((column, row))
       })
 
-      if is_affected { count += 1 }
+      if is_affected or uncertain.has((x, y)) { count += 1 }
     }
   }
 
