@@ -1,6 +1,6 @@
 // Two automata: Life on a torus, which ends up repeating, and a forest fire on hexagons, which
-// burns out.
-import automata { Automaton, Layout, Neighborhood, Report, Rule }
+// spreads by chance and burns out.
+import automata { Automaton, Chance, Layout, Neighborhood, Report, certain }
 import random
 
 fn life(is_alive: Bool, neighbors: [Bool]) -> Bool {
@@ -13,18 +13,19 @@ fn show_life() {
   layout = Layout<Bool> { width: 20, height: 11, neighborhood: Neighborhood.moore(), edge: :wrap }
   var world = Automaton.filled_by(layout, (x, y) => y == 5 and 5 <= x < 15)
   Console.print("Life, from a row of ten cells")
-  run_until_settled(edit world, life)
+  run_until_settled(edit world, (edit grid) => grid.step(life))
   draw(world, is_alive => if is_alive { '#' } else { '.' })
 }
 
 // A fire holds the number of steps that it has left.
 type Land = water | tree | fire(Int) | ash
 
-fn burn(land: Land, neighbors: [Land], burn_time: Int) -> Land {
+// A tree is likelier to catch the more fires it's beside, and with none, it's certain to stay.
+fn burn(land: Land, neighbors: [Land], burn_time: Int) -> List<Chance<Land>> {
   match land {
-    :tree => if neighbors.any(neighbor => neighbor is :fire(_)) { :fire(burn_time) } else { :tree }
-    :fire(left) => if left > 1 { :fire(left - 1) } else { :ash }
-    :water | :ash => land
+    :tree => [(:fire(burn_time), F64(neighbors.count(near => near is :fire(_)))), (:tree, 0.5)]
+    :fire(left) => certain(if left > 1 { :fire(left - 1) } else { :ash })
+    :water | :ash => certain(land)
   }
 }
 
@@ -52,20 +53,21 @@ fn show_fire() {
 
   // The rule's setting is stored with it, and each _ is an argument that the package supplies.
   rule = burn(_, _, 2)
-  for _ in 0..6 { forest.step(rule) }
+  seed = 1
+  for _ in 0..6 { forest.step_by_chance(rule, seed) }
   Console.print("A forest fire, 6 generations after the spark")
   draw(forest, land_symbol)
-  run_until_settled(edit forest, rule)
+  run_until_settled(edit forest, (edit grid) => grid.step_by_chance(rule, seed))
   draw(forest, land_symbol)
 }
 
 // Some automata take longer to settle than anyone could wait, so this gives up at some point.
-fn run_until_settled<Cell: Owned + Copy + Equal>(
+fn run_until_settled<Cell: Owned + Copy + Equal, E>(
   edit world: Automaton<Cell>,
-  take rule: Rule<Cell>,
-) {
+  step: fn(edit Automaton<Cell>) -> Report<Cell> fails E,
+) fails E {
   for _ in 0..1000 {
-    ending = match world.step(rule).status {
+    ending = match step(edit world).status {
       :changing => continue
       :frozen => "it has frozen"
       :repeating(period) => "it repeats every {period} steps"
