@@ -1,7 +1,7 @@
 // Runs large grids, both busy and quiet, and checks each run's answer and its time. A time is
 // judged against another from the same run, and only fails at several times what the README gives,
 // so that a slow or busy machine still passes.
-import automata { Automaton, Layout, Neighborhood, Side }
+import automata { Automaton, Chance, Layout, Neighborhood, Side, certain, choose }
 import random
 import runtime
 
@@ -122,8 +122,71 @@ fn check_quiet_grid() {
   check(quiet_steps < full_step * 2, "50,000 quiet steps took longer than two full ones")
 }
 
+type Land = tree | fire | ash
+
+// Each fire beside a tree adds 1 to the weight of its catching, and lightning adds its own.
+fn burn(land: Land, neighbors: [Land], lightning: F64) -> List<Chance<Land>> {
+  match land {
+    :tree => [(:fire, lightning + F64(neighbors.count(near => near is :fire))), (:tree, 0.5)]
+    :fire => certain(:ash)
+    :ash => [(:tree, 1000.0 * lightning), (:ash, 1)]
+  }
+}
+
+fn forest(side: Side) -> Automaton<Land> {
+  neighborhood = Neighborhood.von_neumann()
+  var world =
+    Automaton(Layout<Land> { width: side, height: side, neighborhood, edge: :nearest }, :tree)
+  world.set(side / 2, side / 2, :fire)
+  world
+}
+
+// A user's own loop, which replays a run by asking for each cell's choice.
+fn plain_fire(cells: [Land], side: Side, lightning: F64, generation: Int) -> List<Land> {
+  var next = List<Land>()
+  for y in 0..side {
+    for x in 0..side {
+      (above, below) = (cells[max(y - 1, 0) * side + x], cells[min(y + 1, side - 1) * side + x])
+      (left, right) = (cells[y * side + max(x - 1, 0)], cells[y * side + min(x + 1, side - 1)])
+      possible = burn(cells[y * side + x], [above, left, right, below], lightning)
+      next.push(choose(possible, 1, generation, x, y))
+    }
+  }
+
+  next
+}
+
+// Returns the time that the package took, and then the plain loop's.
+fn check_fire(label: Str, lightning: F64) -> (Duration, Duration) {
+  var world = forest(512)
+  var plain = copy world.cells
+  time = timed("512 x 512 fire {label}, 100 steps", () => {
+    for _ in 0..100 { world.step_by_chance(burn(_, _, lightning), 1) }
+  })
+
+  plain_time = timed("the same by a plain loop", () => {
+    for generation in 0..100 { plain = plain_fire(plain, 512, lightning, generation) }
+  })
+
+  check(
+    world.cells == plain and plain.has(:fire),
+    "the fire differs from the plain loop's, or is out",
+  )
+  (time, plain_time)
+}
+
+fn check_fires() {
+  (calm, plain_calm) = check_fire("from one spark", 0.0)
+  check(calm < plain_calm / 5, "the spark took over a fifth as long as the plain loop")
+
+  // Every cell that isn't burning is uncertain, so nothing is skipped.
+  (stormy, plain_stormy) = check_fire("under lightning", 1e-6)
+  check(stormy < plain_stormy * 6, "the lightning took over 6 times as long as the plain loop")
+}
+
 fn main() {
   check_soup()
   check_diffusion()
   check_quiet_grid()
+  check_fires()
 }
