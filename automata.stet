@@ -7,7 +7,7 @@ pub module
 // often fails. Use a claim with a condition, such as `is_valid`. The scripts in test/ check this.
 
 import ./src/cell_sets { CellSet, is_ascending }
-import ./src/chances { Luck, pick }
+import ./src/chances { Luck, is_sound, pick, picked_at }
 import ./src/layouts
 import ./src/neighborhoods
 import ./src/repeats { RepeatFinder, has_no_overdue_cycle, has_repeat }
@@ -320,5 +320,11 @@ pub fn choose<Cell: Owned + Copy + Equal>(
   x: Int,
   y: Int,
 ) -> Cell fails BadWeights {
+  claim fails == not is_sound(possible)
+  claim if succeeds {
+    chosen = possible[picked_at(possible, Luck(seed, generation), x, y)]
+    identical(result, chosen.0) and chosen.1 > 0.0
+  }
+
   possible[pick(possible, Luck(seed, generation), x, y).at].0
 }

@@ -51,10 +51,19 @@ pub data Pick { at: Size, is_uncertain: Bool }
 // Chooses for the cell at this column and row.
 pub fn pick<Cell: Equal>(chances: [Chance<Cell>], luck: Luck, x: Int, y: Int) -> Pick
     fails BadWeights {
+  claim fails == not is_sound(chances)
+  claim if fails BadWeights(failure) {
+    failure.x == x and failure.y == y and has_problem(chances, failure.problem)
+  }
+
+  claim if succeeds { result.at < chances.size and chances[result.at].1 > 0.0 }
+  claim if succeeds { result.is_uncertain == has_rivals(chances) }
+  claim if succeeds { result.at == picked_at(chances, luck, x, y) }
+
   if problem_with(chances) is some(problem) { fail BadWeights { x, y, problem } }
   first = chances.find_where(((_, weight)) => weight > 0.0) else panic("the total is above zero")
   is_uncertain =
-    chances[first + 1..].any(((state, weight)) => { weight > 0.0 and state != chances[first].0 })
+    chances[first + 1..].any(((state, weight)) => weight > 0.0 and state != chances[first].0)
 
   Pick {
     at: if is_uncertain { landing(chances, first, luck.at(x, y)) } else { first },
@@ -63,6 +72,9 @@ pub fn pick<Cell: Equal>(chances: [Chance<Cell>], luck: Luck, x: Int, y: Int) ->
 }
 
 fn problem_with<Cell>(chances: [Chance<Cell>]) -> WeightProblem? {
+  claim (result is none) == is_sound(chances)
+  claim if result is some(problem) { has_problem(chances, problem) }
+
   if chances.is_empty() { return :empty }
   for (_, weight) in chances {
     if weight.is_nan() { return :not_a_number }
@@ -83,6 +95,8 @@ fn total_of<Cell>(chances: [Chance<Cell>]) -> F64 {
 // The states' shares lie end to end from 0 to 1, and this returns the one that the roll lands in.
 // `first` is the first that has any weight.
 fn landing<Cell>(chances: [Chance<Cell>], first: Size, roll: F64) -> Size {
+  claim result == first or (result < chances.size and chances[result].1 > 0.0)
+
   total = total_of(chances)
   var landed = first, passed = 0.0
   for at, (_, weight) in chances {
@@ -92,4 +106,47 @@ fn landing<Cell>(chances: [Chance<Cell>], first: Size, roll: F64) -> Size {
   }
 
   landed
+}
+
+// The claims here and in automata.stet are written in terms of these definitions.
+
+// The list can be chosen from.
+pub spec fn is_sound<Cell>(chances: [Chance<Cell>]) -> Bool {
+  opaque
+
+  chances.size > 0
+    and (every chance in chances { chance.1 >= 0.0 and chance.1.is_finite() })
+    and total_of(chances) != 0.0
+    and total_of(chances).is_finite()
+}
+
+pub spec fn has_problem<Cell>(chances: [Chance<Cell>], problem: WeightProblem) -> Bool {
+  opaque
+
+  match problem {
+    :empty => chances.size == 0
+    :negative => any chance in chances { chance.1 < 0.0 }
+    :infinite => any chance in chances { chance.1 == F64.infinity() }
+    :not_a_number => any chance in chances { chance.1.is_nan() }
+    :zero_total => total_of(chances) == 0.0
+    :infinite_total => not total_of(chances).is_finite()
+  }
+}
+
+// Two unequal states have weights above zero, which is what makes a cell uncertain.
+pub spec fn has_rivals<Cell: Equal>(chances: [Chance<Cell>]) -> Bool {
+  opaque
+
+  any j in 0..chances.size {
+    any i in 0..j {
+      chances[i].1 > 0.0 and chances[j].1 > 0.0 and chances[i].0 != chances[j].0
+    }
+  }
+}
+
+pub spec fn picked_at<Cell: Equal>(chances: [Chance<Cell>], luck: Luck, x: Int, y: Int) -> Int {
+  opaque
+
+  first = chances.find_where(((_, weight)) => weight > 0.0) else return 0
+  if has_rivals(chances) { landing(chances, first, luck.at(x, y)) } else { first }
 }
