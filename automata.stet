@@ -6,13 +6,14 @@ pub module
 // types. A user's release would have to prove those again for their own cell and rule, and that
 // often fails. Use a claim with a condition, such as `is_valid`. The scripts in test/ check this.
 
-import ./src/cell_sets { CellSet, is_ascending }
-import ./src/chances { Luck, is_sound, pick, picked_at }
+import ./src/cell_sets { CellSet, is_ascending, size_is_count }
+import ./src/chances { Luck, has_rivals, is_sound, pick, picked_at }
 import ./src/layouts
 import ./src/neighborhoods
 import ./src/repeats { RepeatFinder, has_no_overdue_cycle, has_repeat }
 import ./src/updates {
-  AnyRule, Draw, is_near_a_change, is_quiet, lists_changes, outcome, sleepers_are_quiet,
+  AnyRule, Draw, chance_outcomes, chances_at, chance_outcome, is_first_failure, is_settled,
+  outcomes, is_near_a_change, is_quiet, lists_changes, outcome, sleepers_are_quiet,
   sleepers_stay_quiet,
 }
 import ./src/wirings { Wiring }
@@ -88,7 +89,7 @@ pub spec fn Automaton.is_valid(self) -> Bool {
     and @cells.size == @wiring.layout.width * @wiring.layout.height
     and @repeats.follows(@cells)
     and identical(@repeats.history.last(), some(@cells))
-    and if @last_rule is some(:plain(rule)) {
+    and if @last_rule is some(rule) {
       sleepers_are_quiet(@wiring.layout, @cells, @awake, rule)
     } else {
       true
@@ -178,7 +179,7 @@ pub fn Automaton.set(edit self, x: Int, y: Int, take cell: Cell) fails OutsideGr
   @repeats.write(edit @cells, index, cell)
   @wiring.wake(index, edit @awake)
   @repeats.restart(@cells)
-  proof if (old self).is_valid() and @last_rule is some(:plain(rule)) {
+  proof if (old self).is_valid() and @last_rule is some(rule) {
     sleepers_stay_quiet(@wiring.layout, old @cells, @cells, @awake, rule)
   }
 }
@@ -202,8 +203,12 @@ pub fn Automaton.step(edit self, take rule: Rule<Cell>) -> ignorable Report<Cell
     }
   }
 
-  claim if was_valid { lists_changes(result.changes, @layout(), old @cells, used) }
+  claim if was_valid {
+    lists_changes(result.changes, @layout(), old @cells, outcomes(@layout(), old @cells, used))
+  }
+
   claim (result.status is :frozen) == result.changes.is_empty()
+  claim result.uncertain == 0
   claim identical(@layout(), (old self).layout()) and @generation == old @generation + 1
   claim identical(@last_rule, some(:plain(used)))
 
@@ -230,7 +235,7 @@ pub fn Automaton.step(edit self, take rule: Rule<Cell>) -> ignorable Report<Cell
   changes = updates.changes_among(due, @wiring, @cells, in_force)
   updates.apply(changes, @wiring, edit @cells, edit @awake, edit @repeats)
   proof if was_valid {
-    sleepers_stay_quiet(@wiring.layout, old @cells, @cells, @awake, in_force)
+    sleepers_stay_quiet(@wiring.layout, old @cells, @cells, @awake, :plain(in_force))
   }
 
   @last_rule = :plain(in_force)
@@ -272,21 +277,128 @@ pub fn Automaton.step_by_chance(
   take rule: ChanceRule<Cell>,
   seed: i128,
 ) -> ignorable Report<Cell> fails BadWeights {
+  spec was_valid = (old self).is_valid()
+  spec was_same_rule = old @last_rule == some(:chance(old rule))
+  spec used = if old @last_rule is some(:chance(last)) and last == old rule {
+    last
+  } else {
+    old rule
+  }
+
+  // It fails exactly when some cell's list is bad, skipped or not, and then leaves no trace.
+  claim if fails { identical(self, old self) }
+  claim if was_valid and fails BadWeights(failure) {
+    is_first_failure(failure, @layout(), old @cells, used)
+  }
+
+  claim if was_valid and succeeds {
+    every index in 0..@cells.size { is_sound(chances_at(@layout(), old @cells, index, used)) }
+  }
+
+  // Every cell, skipped or not, ends up as its list and its luck say.
+  claim if was_valid and succeeds {
+    every index, before in old @cells {
+      after = chance_outcome(@layout(), old @cells, index, used, Luck(seed, old @generation))
+      identical(@cells[index], if after != before { after } else { before })
+    }
+  }
+
+  claim if was_valid and succeeds {
+    next = chance_outcomes(@layout(), old @cells, used, Luck(seed, old @generation))
+    lists_changes(result.changes, @layout(), old @cells, next)
+  }
+
+  claim if was_valid and succeeds {
+    result.uncertain == range_list(0, @cells.size)
+      .count(index => has_rivals(chances_at(@layout(), old @cells, index, used)))
+  }
+
+  claim identical(@layout(), (old self).layout())
+  claim if succeeds {
+    @generation == old @generation + 1 and identical(@last_rule, some(:chance(used)))
+  }
+
+  // Under the last step's rule, whatever the seed, only the cells that are awake are visited. And
+  // only those that are uncertain, change or read a change are left awake.
+  claim before Wiring.gather(_, _, index, _) { not was_same_rule or (old @awake).has(index) }
+  claim every index in 0..@cells.size {
+    if was_valid and succeeds and @awake.has(index) {
+      is_near_a_change(result.changes, @layout(), index)
+        or has_rivals(chances_at(@layout(), old @cells, index, used))
+    }
+  }
+
+  // The status is as in `step`, but an uncertain cell starts the search for a repeat afresh.
+  claim if succeeds {
+    (result.status is :frozen) == (result.changes.is_empty() and result.uncertain == 0)
+  }
+
+  claim if was_valid and succeeds and result.status is :repeating(steps) {
+    has_repeat(@repeats.history, steps)
+  }
+
+  claim if was_valid and succeeds and result.status is :changing {
+    has_no_overdue_cycle(@repeats.history)
+  }
+
+  claim if succeeds {
+    earlier = if was_same_rule { old @repeats.history } else { [old @cells] }
+    identical(@repeats.history, if result.uncertain == 0 { earlier + [@cells] } else { [@cells] })
+  }
+
+  // No luck could move a grid that's called frozen, and none had a say in one that's repeating.
+  claim if was_valid and succeeds and result.status is :frozen {
+    every index in 0..@cells.size { is_settled(@layout(), @cells, index, used) }
+  }
+
+  claim if succeeds and result.status is :repeating(_) { result.uncertain == 0 }
+
   // This may fail or panic, so nothing is touched until it's over, not even by `begin_step`.
   luck = Luck(seed, @generation)
   is_same_rule = @last_rule is some(:chance(last)) and last == rule
   due = if is_same_rule { @awake.members() } else { @every_index() }
   in_force = if is_same_rule and @last_rule is some(:chance(last)) { last } else { rule }
+  prove identical(in_force, used)
+  prove is_ascending(due)
+  prove if was_valid {
+    every index in 0..@cells.size {
+      due.has(index) or is_settled(@wiring.layout, @cells, index, in_force)
+    }
+  }
+
   Draw { changes, uncertain } = take updates.draw_among(due, @wiring, @cells, in_force, luck)
+  prove if was_valid {
+    lists_changes(
+      changes,
+      @wiring.layout,
+      @cells,
+      chance_outcomes(@wiring.layout, @cells, used, luck),
+    )
+  }
 
   if not is_same_rule {
     @last_rule = :chance(rule)
     @repeats.restart(@cells)
   }
 
-  @awake.clear()
+  @awake.reset_to(uncertain)
   updates.apply(changes, @wiring, edit @cells, edit @awake, edit @repeats)
-  for index in uncertain { @awake.add(index) }
+  prove every index in uncertain { @awake.has(index) }
+  prove if was_valid {
+    every index in 0..@cells.size {
+      @awake.has(index) or is_settled(@wiring.layout, old @cells, index, used)
+    }
+  }
+
+  proof if was_valid {
+    sleepers_stay_quiet(@wiring.layout, old @cells, @cells, @awake, :chance(used))
+    size_is_count(
+      uncertain,
+      range_list(0, @cells.size)
+        .map(index => has_rivals(chances_at(@layout(), old @cells, index, used))),
+    )
+  }
+
   @generation += 1
 
   // The grids before a step that had any luck in it needn't lead the same way again.

@@ -8,6 +8,7 @@ pub type CellSet { words: List<u64>, used_words: List<Size> }
   // Draining takes time for each listed word, so none may be listed needlessly or twice.
   claim every at in @used_words { at < @words.size and @words[at] != 0 }
   claim @used_words.size == @words.count(word => word != 0)
+  claim every at in @used_words { @used_words.count_of(at) == 1 }
 
 pub spec fn CellSet.has(self, index: Int) -> Bool {
   opaque
@@ -22,6 +23,21 @@ spec fn is_set(words: [u64], index: Int) -> Bool {
 pub spec fn is_ascending(indexes: [Size]) -> Bool {
   every j in 0..indexes.size {
     every i in 0..j { indexes[i] < indexes[j] }
+  }
+}
+
+// A list of the places where the flags are true is as long as their count.
+pub proof fn size_is_count(indexes: [Size], flags: [Bool]) {
+  require is_ascending(indexes), every index in indexes { index < flags.size }
+  require every index in 0..flags.size {
+    flags[index] == any listed in indexes { listed == index }
+  }
+
+  claim indexes.size == flags.count(flag => flag)
+  decreases flags.size
+
+  if flags.last() is some(last) {
+    size_is_count(indexes[..indexes.size - Int(last)], flags[..flags.size - 1])
   }
 }
 
@@ -41,15 +57,38 @@ pub fn CellSet.add(edit self, index: Size) {
 
 // Returns what the set holds, in ascending order.
 pub fn CellSet.members(self) -> List<Size> {
+  claim every index in result { @has(index) }
+  claim every index: Size {
+    if @has(index) { result.has(index) }
+  }
+
+  claim is_ascending(result)
+
   var members = List<Size>(), in_order = copy @used_words
   in_order.sort_by_int(at => at)
-  for at in in_order { push_members(@words[at], at, edit members) }
+  prove every at in in_order { @used_words.has(at) }
+  for done, at in in_order {
+    invariant is_ascending(members)
+    invariant every index in members { is_set(@words, index) and in_order[..done].has(index / 64) }
+    invariant every index: Size {
+      if is_set(@words, index) and in_order[..done].has(index / 64) { members.has(index) }
+    }
+
+    push_members(@words[at], at, edit members)
+  }
+
   members
 }
 
-pub fn CellSet.clear(edit self) {
+// Leaves the set with just these members.
+pub fn CellSet.reset_to(edit self, members: [Size]) {
+  claim every index: Int {
+    @has(index) == any member in members { member == index }
+  }
+
   for at in @used_words { @words[at] = 0 }
   @used_words.clear()
+  for member in members { @add(member) }
 }
 
 // Empties the set, and returns what it held in ascending order.

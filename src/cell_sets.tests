@@ -7,12 +7,12 @@ test "draining gives each member once and in order, and leaves none behind" (add
   }
 }
 
-test "listing gives each member once and in order, until the set is cleared" (added: List<u8>) {
+test "listing gives each member once and in order, after any reset" (added: List<u8>) {
   var set = CellSet.new(256)
   for _ in 0..2 {
-    for index in added { set.add(index) }
+    set.reset_to(added.map(Size))
     expect set.members() == Set.of(added.map(Size)).keys().sorted()
-    set.clear()
-    expect set.members().is_empty()
+    set.reset_to([7])
+    expect set.members() == [7]
   }
 }

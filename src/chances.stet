@@ -87,19 +87,29 @@ fn problem_with<Cell>(chances: [Chance<Cell>]) -> WeightProblem? {
 }
 
 fn total_of<Cell>(chances: [Chance<Cell>]) -> F64 {
+  claim identical(result, weight_of(chances))
+
   var total = 0.0
-  for (_, weight) in chances { total += weight }
+  for at, (_, weight) in chances {
+    invariant identical(total, weight_of(chances[..at]))
+
+    total += weight
+  }
+
   total
 }
 
 // The states' shares lie end to end from 0 to 1, and this returns the one that the roll lands in.
 // `first` is the first that has any weight.
 fn landing<Cell>(chances: [Chance<Cell>], first: Size, roll: F64) -> Size {
-  claim result == first or (result < chances.size and chances[result].1 > 0.0)
+  claim result == (last_reached(chances, chances.size, roll) else first)
 
   total = total_of(chances)
   var landed = first, passed = 0.0
   for at, (_, weight) in chances {
+    invariant identical(passed, weight_of(chances[..at]))
+    invariant landed == (last_reached(chances, at, roll) else first)
+
     // Scaling the roll up to the total instead would round it badly if the weights are tiny.
     if weight > 0.0 and passed / total <= roll { landed = at }
     passed += weight
@@ -110,14 +120,22 @@ fn landing<Cell>(chances: [Chance<Cell>], first: Size, roll: F64) -> Size {
 
 // The claims here and in automata.stet are written in terms of these definitions.
 
+// The weights' total, added up in the list's order.
+spec fn weight_of<Cell>(chances: [Chance<Cell>]) -> F64 {
+  claim result == 0.0 or any chance in chances { chance.1 != 0.0 }
+
+  last = chances.last() else return 0.0
+  weight_of(chances[..chances.size - 1]) + last.1
+}
+
 // The list can be chosen from.
 pub spec fn is_sound<Cell>(chances: [Chance<Cell>]) -> Bool {
   opaque
 
   chances.size > 0
     and (every chance in chances { chance.1 >= 0.0 and chance.1.is_finite() })
-    and total_of(chances) != 0.0
-    and total_of(chances).is_finite()
+    and weight_of(chances) != 0.0
+    and weight_of(chances).is_finite()
 }
 
 pub spec fn has_problem<Cell>(chances: [Chance<Cell>], problem: WeightProblem) -> Bool {
@@ -128,8 +146,8 @@ pub spec fn has_problem<Cell>(chances: [Chance<Cell>], problem: WeightProblem) -
     :negative => any chance in chances { chance.1 < 0.0 }
     :infinite => any chance in chances { chance.1 == F64.infinity() }
     :not_a_number => any chance in chances { chance.1.is_nan() }
-    :zero_total => total_of(chances) == 0.0
-    :infinite_total => not total_of(chances).is_finite()
+    :zero_total => weight_of(chances) == 0.0
+    :infinite_total => not weight_of(chances).is_finite()
   }
 }
 
@@ -144,9 +162,38 @@ pub spec fn has_rivals<Cell: Equal>(chances: [Chance<Cell>]) -> Bool {
   }
 }
 
+// Of the first `count` states, the last one that has a share which begins at or before the roll.
+spec fn last_reached<Cell>(chances: [Chance<Cell>], count: Int, roll: F64) -> Int? {
+  require 0 <= count <= chances.size
+  claim if result is some(at) { 0 <= at < count and chances[at].1 > 0.0 }
+
+  if count == 0 { return none }
+  at = count - 1
+  is_reached = chances[at].1 > 0.0 and weight_of(chances[..at]) / weight_of(chances) <= roll
+  if is_reached { at } else { last_reached(chances, at, roll) }
+}
+
+// The position of the state that a good list yields.
 pub spec fn picked_at<Cell: Equal>(chances: [Chance<Cell>], luck: Luck, x: Int, y: Int) -> Int {
   opaque
 
+  claim if is_sound(chances) { 0 <= result < chances.size and chances[result].1 > 0.0 }
+
   first = chances.find_where(((_, weight)) => weight > 0.0) else return 0
-  if has_rivals(chances) { landing(chances, first, luck.at(x, y)) } else { first }
+  if has_rivals(chances) {
+    last_reached(chances, chances.size, luck.at(x, y)) else first
+  } else {
+    first
+  }
+}
+
+// The list is good, and every state that it could yield equals this one.
+pub spec fn only_gives<Cell: Equal>(chances: [Chance<Cell>], state: Cell) -> Bool {
+  opaque
+
+  claim if result { is_sound(chances) and not has_rivals(chances) }
+
+  is_sound(chances) and every chance in chances {
+    if chance.1 > 0.0 { chance.0 == state }
+  }
 }

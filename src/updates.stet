@@ -1,7 +1,9 @@
 // The two halves of a step: working out the changes from one generation, and then making them.
 
 import ./cell_sets { CellSet, is_ascending }
-import ./chances { BadWeights, Chance, Luck, pick }
+import ./chances {
+  BadWeights, Chance, Luck, has_problem, has_rivals, is_sound, only_gives, pick, picked_at,
+}
 import ./layouts { Layout }
 import ./repeats { RepeatFinder }
 import ./wirings { Wiring }
@@ -24,13 +26,15 @@ pub fn changes_among<Cell: Owned + Copy + Equal>(
   claim if wiring.is_valid()
       and is_ascending(due)
       and every index in 0..cells.size { due.has(index) or is_quiet(layout, cells, index, rule) } {
-    lists_changes(result, layout, cells, rule)
+    lists_changes(result, layout, cells, outcomes(layout, cells, rule))
   }
 
   var changes = List<Change<Cell>>(), neighbors = List<Cell>()
   for done, index in due {
     invariant if wiring.is_valid() {
-      every change in changes { is_true_change(change, layout, cells, rule) }
+      every change in changes {
+        is_true_change(change, layout, cells, outcomes(layout, cells, rule))
+      }
     }
 
     invariant if is_ascending(due) {
@@ -68,10 +72,69 @@ pub fn draw_among<Cell: Owned + Copy + Equal>(
   rule: fn(Cell, [Cell]) -> List<Chance<Cell>>,
   luck: Luck,
 ) -> Draw<Cell> fails BadWeights {
+  spec layout = wiring.layout
   require cells.size == wiring.layout.cell_count()
+  spec next = chance_outcomes(layout, cells, rule, luck)
+  spec skips_safely = wiring.is_valid()
+    and is_ascending(due)
+    and every index in 0..cells.size { due.has(index) or is_settled(layout, cells, index, rule) }
+
+  claim if skips_safely and fails BadWeights(failure) {
+    is_first_failure(failure, layout, cells, rule)
+  }
+
+  claim if skips_safely and succeeds { lists_changes(result.changes, layout, cells, next) }
+  claim if skips_safely and succeeds {
+    every index in 0..cells.size {
+      possible = chances_at(layout, cells, index, rule)
+      is_sound(possible) and result.uncertain.has(index) == has_rivals(possible)
+    }
+  }
+
+  claim if skips_safely and succeeds {
+    every index in 0..cells.size {
+      result.uncertain.has(index)
+        or mentions(result.changes, layout, index)
+        or is_settled(layout, cells, index, rule)
+    }
+  }
+
+  claim if skips_safely and succeeds {
+    is_ascending(result.uncertain) and every index in result.uncertain { index < cells.size }
+  }
 
   var changes = List<Change<Cell>>(), uncertain = List<Size>(), neighbors = List<Cell>()
-  for index in due {
+  for done, index in due {
+    invariant if skips_safely {
+      every change in changes { is_true_change(change, layout, cells, next) }
+    }
+
+    invariant if skips_safely {
+      in_reading_order(changes, layout)
+        and every change in changes { done > 0 and change.index_in(layout) <= due[done - 1] }
+    }
+
+    invariant if skips_safely {
+      is_ascending(uncertain) and every seen in uncertain {
+        done > 0
+          and seen <= due[done - 1]
+          and seen < cells.size
+          and has_rivals(chances_at(layout, cells, seen, rule))
+      }
+    }
+
+    invariant if skips_safely {
+      every seen in due[..done] {
+        seen < cells.size
+          and is_sound(chances_at(layout, cells, seen, rule))
+          and (uncertain.has(seen) or not has_rivals(chances_at(layout, cells, seen, rule)))
+          and (next[seen] == cells[seen] or mentions(changes, layout, seen))
+          and (uncertain.has(seen)
+            or mentions(changes, layout, seen)
+            or is_settled(layout, cells, seen, rule))
+      }
+    }
+
     wiring.gather(cells, index, edit neighbors)
     before = cells[index]
     possible = rule(before, neighbors)
@@ -98,6 +161,10 @@ pub fn apply<Cell: Owned + Copy + Equal>(
   claim if (old repeats).follows(old cells) { repeats.follows(cells) }
   claim identical(repeats.history, old repeats.history)
   claim cells.size == old cells.size
+  claim every index: Int {
+    if (old awake).has(index) { awake.has(index) }
+  }
+
   claim if wiring.is_valid() {
     every change in changes { is_woken(layout, change.index_in(layout), awake) }
   }
@@ -155,30 +222,126 @@ pub spec fn is_quiet<Cell: Owned + Copy + Equal>(
   outcome(layout, cells, index, rule) == cells[index]
 }
 
+// The list that a rule of chance gives one cell of a grid.
+pub spec fn chances_at<Cell: Owned + Copy + Equal>(
+  layout: Layout<Cell>,
+  cells: [Cell],
+  index: Int,
+  rule: fn(Cell, [Cell]) -> List<Chance<Cell>>,
+) -> List<Chance<Cell>> {
+  require 0 <= index < cells.size == layout.width * layout.height
+
+  rule(cells[index], layout.neighbors(cells, index))
+}
+
+// What luck makes of one cell of a grid.
+pub spec fn chance_outcome<Cell: Owned + Copy + Equal>(
+  layout: Layout<Cell>,
+  cells: [Cell],
+  index: Int,
+  rule: fn(Cell, [Cell]) -> List<Chance<Cell>>,
+  luck: Luck,
+) -> Cell {
+  require 0 <= index < cells.size == layout.width * layout.height
+
+  possible = chances_at(layout, cells, index, rule)
+  at = picked_at(possible, luck, index % layout.width, index / layout.width)
+
+  // The fallback is for lists that are refused, since a definition has to cover those too.
+  if 0 <= at < possible.size { possible[at].0 } else { cells[index] }
+}
+
+// No luck could change the cell, or make a step fail there.
+pub spec fn is_settled<Cell: Owned + Copy + Equal>(
+  layout: Layout<Cell>,
+  cells: [Cell],
+  index: Int,
+  rule: fn(Cell, [Cell]) -> List<Chance<Cell>>,
+) -> Bool {
+  require 0 <= index < cells.size == layout.width * layout.height
+
+  only_gives(chances_at(layout, cells, index, rule), cells[index])
+}
+
 pub spec fn sleepers_are_quiet<Cell: Owned + Copy + Equal>(
   layout: Layout<Cell>,
   cells: [Cell],
   awake: CellSet,
-  rule: fn(Cell, [Cell]) -> Cell,
+  rule: AnyRule<Cell>,
 ) -> Bool {
   require cells.size == layout.width * layout.height
 
-  every index in 0..cells.size { awake.has(index) or is_quiet(layout, cells, index, rule) }
+  every index in 0..cells.size {
+    awake.has(index) or leaves_alone(rule, cells[index], layout.neighbors(cells, index))
+  }
 }
 
-// The list has each cell that the rule changes, once and in reading order, and nothing else.
+spec fn leaves_alone<Cell: Owned + Copy + Equal>(
+  rule: AnyRule<Cell>,
+  cell: Cell,
+  neighbors: [Cell],
+) -> Bool {
+  opaque
+
+  match rule {
+    :plain(plain) => plain(cell, neighbors) == cell
+    :chance(chance) => only_gives(chance(cell, neighbors), cell)
+  }
+}
+
+// The grid that updating every cell would give.
+pub spec fn outcomes<Cell: Owned + Copy + Equal>(
+  layout: Layout<Cell>,
+  cells: [Cell],
+  rule: fn(Cell, [Cell]) -> Cell,
+) -> [Cell] {
+  require cells.size == layout.width * layout.height
+
+  range_list(0, cells.size).map(index => outcome(layout, cells, index, rule))
+}
+
+// The same, under a rule of chance.
+pub spec fn chance_outcomes<Cell: Owned + Copy + Equal>(
+  layout: Layout<Cell>,
+  cells: [Cell],
+  rule: fn(Cell, [Cell]) -> List<Chance<Cell>>,
+  luck: Luck,
+) -> [Cell] {
+  require cells.size == layout.width * layout.height
+
+  range_list(0, cells.size).map(index => chance_outcome(layout, cells, index, rule, luck))
+}
+
+// The failure is true of its cell, and every cell before that has a good list.
+pub spec fn is_first_failure<Cell: Owned + Copy + Equal>(
+  failure: BadWeights,
+  layout: Layout<Cell>,
+  cells: [Cell],
+  rule: fn(Cell, [Cell]) -> List<Chance<Cell>>,
+) -> Bool {
+  require cells.size == layout.width * layout.height
+
+  index = failure.y * layout.width + failure.x
+  layout.contains(failure.x, failure.y)
+    and 0 <= index < cells.size
+    and not is_sound(chances_at(layout, cells, index, rule))
+    and has_problem(chances_at(layout, cells, index, rule), failure.problem)
+    and every earlier in 0..index { is_sound(chances_at(layout, cells, earlier, rule)) }
+}
+
+// The list has each cell that differs in `next`, once and in reading order, and nothing else.
 pub spec fn lists_changes<Cell: Owned + Copy + Equal>(
   changes: [Change<Cell>],
   layout: Layout<Cell>,
   cells: [Cell],
-  rule: fn(Cell, [Cell]) -> Cell,
+  next: [Cell],
 ) -> Bool {
-  require cells.size == layout.width * layout.height
+  require cells.size == next.size
 
   in_reading_order(changes, layout)
-    and (every change in changes { is_true_change(change, layout, cells, rule) })
+    and (every change in changes { is_true_change(change, layout, cells, next) })
     and every index in 0..cells.size {
-      is_quiet(layout, cells, index, rule) or mentions(changes, layout, index)
+      next[index] == cells[index] or mentions(changes, layout, index)
     }
 }
 
@@ -186,15 +349,15 @@ spec fn is_true_change<Cell: Owned + Copy + Equal>(
   change: Change<Cell>,
   layout: Layout<Cell>,
   cells: [Cell],
-  rule: fn(Cell, [Cell]) -> Cell,
+  next: [Cell],
 ) -> Bool {
-  require cells.size == layout.width * layout.height
+  require cells.size == next.size
 
   index = change.index_in(layout)
   layout.contains(change.x, change.y)
     and 0 <= index < cells.size
     and identical(change.before, cells[index])
-    and identical(change.after, outcome(layout, cells, index, rule))
+    and identical(change.after, next[index])
     and change.after != change.before
 }
 
@@ -240,7 +403,7 @@ pub proof fn sleepers_stay_quiet<Cell: Owned + Copy + Equal>(
   before: [Cell],
   after: [Cell],
   awake: CellSet,
-  rule: fn(Cell, [Cell]) -> Cell,
+  rule: AnyRule<Cell>,
 ) {
   require before.size == after.size == layout.width * layout.height
   require sleepers_are_quiet(layout, before, awake, rule)
