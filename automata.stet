@@ -12,9 +12,8 @@ import ./src/layouts
 import ./src/neighborhoods
 import ./src/repeats { RepeatFinder, has_no_overdue_cycle, has_repeat }
 import ./src/updates {
-  AnyRule, Draw, chance_outcomes, chances_at, chance_outcome, is_first_failure, is_settled,
-  outcomes, is_near_a_change, is_quiet, lists_changes, outcome, sleepers_are_quiet,
-  sleepers_stay_quiet,
+  AnyRule, Draw, chances_at, chance_outcome, is_first_failure, is_settled, is_near_a_change,
+  is_quiet, lists_changes, outcome, sleepers_are_quiet, sleepers_stay_quiet,
 }
 import ./src/wirings { Wiring }
 
@@ -204,7 +203,12 @@ pub fn Automaton.step(edit self, take rule: Rule<Cell>) -> ignorable Report<Cell
   }
 
   claim if was_valid {
-    lists_changes(result.changes, @layout(), old @cells, outcomes(@layout(), old @cells, used))
+    lists_changes(
+      result.changes,
+      @layout(),
+      old @cells,
+      at => outcome(@layout(), old @cells, at, used),
+    )
   }
 
   claim (result.status is :frozen) == result.changes.is_empty()
@@ -304,8 +308,9 @@ pub fn Automaton.step_by_chance(
   }
 
   claim if was_valid and succeeds {
-    next = chance_outcomes(@layout(), old @cells, used, Luck(seed, old @generation))
-    lists_changes(result.changes, @layout(), old @cells, next)
+    lists_changes(result.changes, @layout(), old @cells, at => {
+      chance_outcome(@layout(), old @cells, at, used, Luck(seed, old @generation))
+    })
   }
 
   claim if was_valid and succeeds {
@@ -372,7 +377,7 @@ pub fn Automaton.step_by_chance(
       changes,
       @wiring.layout,
       @cells,
-      chance_outcomes(@wiring.layout, @cells, used, luck),
+      at => chance_outcome(@wiring.layout, @cells, at, used, luck),
     )
   }
 

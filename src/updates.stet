@@ -26,14 +26,14 @@ pub fn changes_among<Cell: Owned + Copy + Equal>(
   claim if wiring.is_valid()
       and is_ascending(due)
       and every index in 0..cells.size { due.has(index) or is_quiet(layout, cells, index, rule) } {
-    lists_changes(result, layout, cells, outcomes(layout, cells, rule))
+    lists_changes(result, layout, cells, at => outcome(layout, cells, at, rule))
   }
 
   var changes = List<Change<Cell>>(), neighbors = List<Cell>()
   for done, index in due {
     invariant if wiring.is_valid() {
       every change in changes {
-        is_true_change(change, layout, cells, outcomes(layout, cells, rule))
+        is_true_change(change, layout, cells, at => outcome(layout, cells, at, rule))
       }
     }
 
@@ -74,7 +74,6 @@ pub fn draw_among<Cell: Owned + Copy + Equal>(
 ) -> Draw<Cell> fails BadWeights {
   spec layout = wiring.layout
   require cells.size == wiring.layout.cell_count()
-  spec next = chance_outcomes(layout, cells, rule, luck)
   spec skips_safely = wiring.is_valid()
     and is_ascending(due)
     and every index in 0..cells.size { due.has(index) or is_settled(layout, cells, index, rule) }
@@ -83,7 +82,15 @@ pub fn draw_among<Cell: Owned + Copy + Equal>(
     is_first_failure(failure, layout, cells, rule)
   }
 
-  claim if skips_safely and succeeds { lists_changes(result.changes, layout, cells, next) }
+  claim if skips_safely and succeeds {
+    lists_changes(
+      result.changes,
+      layout,
+      cells,
+      at => chance_outcome(layout, cells, at, rule, luck),
+    )
+  }
+
   claim if skips_safely and succeeds {
     every index in 0..cells.size {
       possible = chances_at(layout, cells, index, rule)
@@ -106,7 +113,9 @@ pub fn draw_among<Cell: Owned + Copy + Equal>(
   var changes = List<Change<Cell>>(), uncertain = List<Size>(), neighbors = List<Cell>()
   for done, index in due {
     invariant if skips_safely {
-      every change in changes { is_true_change(change, layout, cells, next) }
+      every change in changes {
+        is_true_change(change, layout, cells, at => chance_outcome(layout, cells, at, rule, luck))
+      }
     }
 
     invariant if skips_safely {
@@ -128,7 +137,8 @@ pub fn draw_among<Cell: Owned + Copy + Equal>(
         seen < cells.size
           and is_sound(chances_at(layout, cells, seen, rule))
           and (uncertain.has(seen) or not has_rivals(chances_at(layout, cells, seen, rule)))
-          and (next[seen] == cells[seen] or mentions(changes, layout, seen))
+          and (chance_outcome(layout, cells, seen, rule, luck) == cells[seen]
+            or mentions(changes, layout, seen))
           and (uncertain.has(seen)
             or mentions(changes, layout, seen)
             or is_settled(layout, cells, seen, rule))
@@ -289,29 +299,6 @@ spec fn leaves_alone<Cell: Owned + Copy + Equal>(
   }
 }
 
-// The grid that updating every cell would give.
-pub spec fn outcomes<Cell: Owned + Copy + Equal>(
-  layout: Layout<Cell>,
-  cells: [Cell],
-  rule: fn(Cell, [Cell]) -> Cell,
-) -> [Cell] {
-  require cells.size == layout.width * layout.height
-
-  range_list(0, cells.size).map(index => outcome(layout, cells, index, rule))
-}
-
-// The same, under a rule of chance.
-pub spec fn chance_outcomes<Cell: Owned + Copy + Equal>(
-  layout: Layout<Cell>,
-  cells: [Cell],
-  rule: fn(Cell, [Cell]) -> List<Chance<Cell>>,
-  luck: Luck,
-) -> [Cell] {
-  require cells.size == layout.width * layout.height
-
-  range_list(0, cells.size).map(index => chance_outcome(layout, cells, index, rule, luck))
-}
-
 // The failure is true of its cell, and every cell before that has a good list.
 pub spec fn is_first_failure<Cell: Owned + Copy + Equal>(
   failure: BadWeights,
@@ -329,19 +316,19 @@ pub spec fn is_first_failure<Cell: Owned + Copy + Equal>(
     and every earlier in 0..index { is_sound(chances_at(layout, cells, earlier, rule)) }
 }
 
-// The list has each cell that differs in `next`, once and in reading order, and nothing else.
+// The list has each cell whose next state differs, once and in reading order, and nothing else.
+// `next` isn't a list, since making one would take a proof that the rule returns for every cell,
+// and a user's release would spend a long time looking for that.
 pub spec fn lists_changes<Cell: Owned + Copy + Equal>(
   changes: [Change<Cell>],
   layout: Layout<Cell>,
   cells: [Cell],
-  next: [Cell],
+  next: fn(Int) -> Cell,
 ) -> Bool {
-  require cells.size == next.size
-
   in_reading_order(changes, layout)
     and (every change in changes { is_true_change(change, layout, cells, next) })
     and every index in 0..cells.size {
-      next[index] == cells[index] or mentions(changes, layout, index)
+      next(index) == cells[index] or mentions(changes, layout, index)
     }
 }
 
@@ -349,15 +336,13 @@ spec fn is_true_change<Cell: Owned + Copy + Equal>(
   change: Change<Cell>,
   layout: Layout<Cell>,
   cells: [Cell],
-  next: [Cell],
+  next: fn(Int) -> Cell,
 ) -> Bool {
-  require cells.size == next.size
-
   index = change.index_in(layout)
   layout.contains(change.x, change.y)
     and 0 <= index < cells.size
     and identical(change.before, cells[index])
-    and identical(change.after, next[index])
+    and identical(change.after, next(index))
     and change.after != change.before
 }
 
