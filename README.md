@@ -28,7 +28,7 @@ fn main() {
 }
 ```
 
-demo/main.stet is a longer program, with a forest fire on hexagons.
+demo/main.stet is a longer program, with a forest fire that spreads by chance on hexagons.
 
 ## The calls
 
@@ -36,14 +36,17 @@ demo/main.stet is a longer program, with a forest fire on hexagons.
 |-|-|
 | `Automaton.new(layout, cell)` | Makes a grid whose cells are all the same. |
 | `Automaton.filled_by(layout, (x, y) => …)` | Makes a grid from a function. |
-| `step(rule)` | Advances one generation. Its report has the `changes` in reading order, the `status`, and how many cells were `visited`. |
+| `step(rule)` | Advances one generation. Its report has the `changes` in reading order, the `status`, and how many cells were `visited` and how many `uncertain`, which is 0 under a plain rule. |
+| `step_by_chance(rule, seed)` | Does the same under a rule of chance, and fails if its weights are bad. |
+| `certain(state)` | Makes the list that gives one state for certain. |
+| `choose(list, seed, generation, x, y)` | Returns the state that a list yields there, and fails if its weights are bad. |
 | `get(x, y)` | Returns a cell, or none outside the grid. |
 | `set(x, y, cell)` | Replaces a cell between steps, and fails outside the grid. An edit isn't among the next step's changes. |
 | `cells`, `generation`, `layout()` | The whole grid in reading order, the number of steps so far, and the layout. |
 
 **Cells** can be of any type that can be copied and compared with `==`, and values that are equal count as the same. So a cell whose next state equals its current one is left alone, even if that's 0.0 against -0.0. If a rule tells equal values apart, by a zero's sign or a Map's order, then the grid can differ from a plain loop's, and can leave a cycle that's still reported. A NaN equals nothing, so a grid that holds one never freezes or repeats. To be exact about floats, wrap them in a type whose own `equals` compares their `bits()`.
 
-**Rules** are named functions and not closures, which keeps them pure. Pass a setting as in `world.step(burn(_, _, burn_time))`. The rule or its settings may differ from one step to the next, and that step then visits every cell. Settings are compared with `==`, and if they're equal, the earlier ones stay in force. A NaN among them makes every step's rule a new one, so nothing is skipped and no repeat is found. For randomness, or behavior that depends on the place, keep a seed or the terrain in the cell. To go on after a rule panics, step a copy inside `tasks.isolated`, and keep it if the step returns.
+**Rules** are named functions and not closures, which keeps them pure. Pass a setting as in `world.step(burn(_, _, burn_time))`. The rule or its settings may differ from one step to the next, and that step then visits every cell. Settings are compared with `==`, and if they're equal, the earlier ones stay in force. A NaN among them makes every step's rule a new one, so nothing is skipped and no repeat is found. For randomness, see Chance, below. For behavior that depends on the place, keep the terrain in the cell. To go on after a rule panics, step a copy inside `tasks.isolated`, and keep it if the step returns.
 
 **Neighborhoods** are `Neighborhood.moore(radius)`, `von_neumann(radius)` and `hexagonal(radius)`, which give a rule its neighbors in reading order. The radius defaults to 1. For your own, list the offsets in the order that you want, as in `Neighborhood { tiling: :square, offsets: [Offset { dx: -1, dy: 0 }, Offset { dx: 1, dy: 0 }] }`.
 
@@ -73,11 +76,48 @@ fn cylinder(x: Int, y: Int, width: Int, height: Int) -> automata.Source<Bool> {
 
 For diffusion that has to keep its total, use `:wrap`, or `:nearest` with `moore(1)` or `von_neumann(1)`. At a larger radius or on hexagons, `:nearest` shows some cells more often than others, as `:mirror` does, so the total drifts. On 20 × 20, with each cell moving halfway to its neighbors' mean, 100 units in a corner become 141.7 in 200 steps with `von_neumann(2)`, and 180.8 with `moore(2)`.
 
-**The status** is `:frozen` whenever a step changes nothing. It's `:repeating(period)`, with the shortest period, once the whole grid has compared equal to an earlier one. That may be late, since only two earlier grids are kept: by under 32 steps if the period is at most 32, and otherwise by at most twice the steps that it took to repeat. An edit that changes a cell, or a different rule, starts the search afresh.
+**The status** is `:frozen` whenever a step changes nothing and has no uncertain cell. It's `:repeating(period)`, with the shortest period, once the whole grid has compared equal to an earlier one. That may be late, since only two earlier grids are kept: by under 32 steps if the period is at most 32, and otherwise by at most twice the steps that it took to repeat. An edit that changes a cell, a different rule, or a step with an uncertain cell starts the search afresh. Anything else is `:changing`, even a step that by luck changed nothing.
+
+## Chance
+
+A rule of chance sees what a plain rule does, and returns the possible next states, each with a weight.
+
+```stet
+import local/automata { Automaton, Chance, Layout, Neighborhood, certain }
+
+type Land = tree | fire | ash
+
+fn burn(land: Land, neighbors: [Land], odds: F64) -> List<Chance<Land>> {
+  match land {
+    :tree if neighbors.has(:fire) => [(:fire, odds), (:tree, 1.0 - odds)]
+    :fire => certain(:ash)
+    :tree | :ash => certain(land)
+  }
+}
+
+fn main() {
+  layout = Layout<Land> { width: 64, height: 64, neighborhood: Neighborhood.moore(), edge: :wrap }
+  var forest = Automaton.new(layout, :tree)
+  forest.set(32, 32, :fire)
+
+  seed = 1
+  while forest.step_by_chance(burn(_, _, 0.3), seed).status is :changing {}
+  burned = forest.cells.count(land => land is :ash)
+  Console.print("{burned} trees burned in {forest.generation} steps")
+}
+```
+
+**Odds** are a state's share of the weights, which needn't add up to 1. Weight zero is never chosen. Luck comes in steps of 2^-53, so only a share near 10^-16 or below is lost to rounding.
+
+**Luck** depends only on the seed, the generation, and the cell's column and row, and is the same in every build. The seed is any integer, and one will do for a whole run. To replay a step in your own loop, give `choose` each cell's list and the `generation` from before that step, so 0 for the first. The list's order is part of the choice.
+
+**A cell is uncertain** in a step if two unequal states have weights above zero, whichever is chosen. It's visited again in the next step, but if it stayed as it was, it isn't among the changes and doesn't wake its readers. Other settings, or a switch between `step` and `step_by_chance`, make a different rule. A different seed doesn't.
+
+**Bad weights** fail the step with `BadWeights { x, y, problem }`, for the first such cell in reading order, and leave the automaton as if the step had never been tried. The problem is `:empty` for a list with no states, `:negative`, `:infinite` or `:not_a_number` for a weight, and `:zero_total` or `:infinite_total` for their sum.
 
 ## Cost
 
-The first step visits every cell. After that, a step visits only the cells that changed and those that read them. The step that finds a repeat also compares two whole grids. Every step copies and compares the rule's settings, so wrap a large table in `Frozen`, which saves the copy, and the comparison too unless it holds floats.
+The first step visits every cell. After that, a step visits only the cells that changed, those that read them and those that were uncertain. The step that finds a repeat also compares two whole grids. Every step copies and compares the rule's settings, so wrap a large table in `Frozen`, which saves the copy, and the comparison too unless it holds floats.
 
 So the package pays off where most of the grid is quiet. Where it's all busy, a hand-written loop is faster, and the cheaper the rule, the wider the gap. These times are from an optimized build of test/large.stet:
 
@@ -86,23 +126,32 @@ So the package pays off where most of the grid is quiet. Where it's all busy, a 
 | Life on 4096 × 4096, with a lone glider | 1 µs | |
 | Life on 1000 × 1000, from a random soup | 20 ms | twice as long |
 | Diffusion of floats on 512 × 512 with four neighbors, where every cell changes | 10 ms | 9 to 35 times as long, by how tight the loop is; about 25 for the one in that file |
+| A fire from one spark on 512 × 512, spreading by chance | 0.2 ms, over its first 100 steps | a fortieth as long |
+| The same under lightning, where nearly every cell is uncertain | 15 ms | 1.3 times as long as one that calls `choose` |
 
-An automaton holds three copies of the grid and about 1 more byte a cell. Each cell that's seen through the edge takes about 100 bytes more, and an index for each look at it beyond the first few. That adds up at a large radius: wrapping 256 × 256 takes about 20 MB at radius 13, and 1.2 GB at 50. A step also needs an index for each cell that it visits, and a `Change` for each that it changes. Neighbors are copied for the rule, so wrap a large cell in `Frozen`. A side can be from 1 to 2^31 - 1 cells, but a grid or a radius that's far too large for memory panics at once, as a list of that size would.
+Where every cell is uncertain, as under lightning, nothing is skipped, however small the odds. Each step runs the rule, makes its list and draws for every cell, at about 60 ns each, and the status is always `:changing`. The report still lists only the real changes. To keep a forest quiet, leave lightning out of the rule, and `set` the cells that it strikes.
+
+An automaton holds three copies of the grid and about 1 more byte a cell. Each cell that's seen through the edge takes about 100 bytes more, and an index for each look at it beyond the first few. That adds up at a large radius: wrapping 256 × 256 takes about 20 MB at radius 13, and 1.2 GB at 50. A step also needs an index for each cell that it visits, another for each that's uncertain, and a `Change` for each that it changes. Neighbors are copied for the rule, so wrap a large cell in `Frozen`. A side can be from 1 to 2^31 - 1 cells, but a grid or a radius that's far too large for memory panics at once, as a list of that size would.
 
 ## What's proved, and what's tested
 
-These are proved, for grids of Ints under any rule and any edge, and for the cells and rules of the demo and test/large.stet, which include floats. Other cell types run the same code, but are only tested. The proofs assume that the rule doesn't panic, and are about the calls that return.
+These are proved, for grids of Ints under any rule, plain or of chance, and any edge, and for the cells and rules of the demo and test/large.stet, which include floats. Other cell types run the same code, but are only tested. The proofs assume that the rule doesn't panic, and are about the calls that return.
 
 **Stepping**
-- After a step, every cell is what the rule makes of it and its neighbors in the previous generation, whether it was visited or skipped. That holds after edits and changes of rule too.
+- After a step, every cell is what the rule makes of it and its neighbors in the previous generation, whether it was visited or skipped. Under a rule of chance, that's what `choose` gives for its list. That holds after edits and changes of rule or seed too.
 - The changes are exactly the cells that changed, each once and in reading order, with their old and new states.
-- Under the last step's rule, a step visits only the cells that have changed since that step began, and those that read them.
-- A step that stops where it would first run the rule leaves the grid as it was, and all of this still holds for later steps. That's where a rule's panic would leave it.
+- Under the last step's rule, a step visits only the cells that have changed since that step began, those that read them, and those that were uncertain in it.
+- A plain step that stops where it would first run the rule leaves the grid as it was, and all of this still holds for later steps. That's where a rule's panic would leave it.
+
+**Chance**
+- A state with no weight is never chosen, and a cell that isn't uncertain gets its first state that has any.
+- A step fails exactly when some cell's list is bad, whether that cell would be visited or skipped. It names the first such cell and a fault that its list has, and leaves the automaton just as it was.
+- `uncertain` is the number of uncertain cells in the whole grid, and 0 under a plain rule.
 
 **The status**
-- It's `:frozen` exactly when nothing changed.
-- If it's `:repeating(period)`, two whole grids that many steps apart were equal, with no edit or change of rule since the first, and no grid between them equaled the first.
-- If the grid has been going around a cycle for as long as the limits above allow, it isn't `:changing`. The limits count from the last edit or change of rule.
+- It's `:frozen` exactly when nothing changed and no cell was uncertain. Then every state that has weight in any cell's list equals that cell.
+- If it's `:repeating(period)`, two whole grids that many steps apart were equal, with no edit, change of rule or uncertain cell since the first, and no grid between them equaled the first.
+- If the grid has been going around a cycle for as long as the limits above allow, it isn't `:changing`. The limits count from the last edit, change of rule or step with an uncertain cell.
 
 **Grids**
 - Making a grid fails exactly when hexagons wrap at an odd height, or a cell looks through a custom edge at a cell that isn't there.
@@ -112,13 +161,14 @@ These are proved, for grids of Ints under any rule and any edge, and for the cel
 - Each edge shows what the table above says, and wrapping, mirrored and nearest edges always show a cell of the grid.
 
 **Only tested**
+- That the odds are fair, even at one in a billion, that neighboring cells, generations and seeds have unrelated luck, and that a seed gives the numbers that it always has. See tests/choosing.tests and tests/chance.tests.
 - The work that each edit and step does apart from its visits, which doesn't grow with the quiet area or with what came before, and the `visited` that it reports. tests/cost.tests counts the work, and the memory of a new grid.
 - The times above. test/large.stet fails only if one is several times worse, beside another from the same run. The memory of a running grid was measured by hand.
 - That what's far too large for memory panics at once, in tests/oversized.tests.
 - Which edges keep a diffusing total, in tests/diffusion.tests.
 - Going on after a real panic, by `tasks.isolated`.
-- That a program which imports the package can be released, with its own cell type, a rule that might panic, and claims of its own. test/release.sh and test/importers.sh release some, and this page's example.
+- That a program which imports the package can be released, with its own cell type, a rule of either kind that might panic, and claims of its own. test/release.sh and test/importers.sh release some, and this page's examples.
 
-The main test, tests/agreement.tests, runs random layouts, rules and edits beside a slow model that updates every cell and remembers every grid. Its grids go up to 90 × 70 or 300 on one side, with the built-in neighborhoods up to radius 3 and others of up to 24 offsets.
+The main test, tests/agreement.tests, runs random layouts, rules of both kinds, seeds, failed steps and edits beside a slow model that updates every cell and remembers every grid. The model takes its luck from `choose`. Its grids go up to 90 × 70 or 300 on one side, with the built-in neighborhoods up to radius 3 and others of up to 24 offsets.
 
 **Checked at run time** are the indexes and arithmetic that aren't proved safe, and the ranges of sides and offsets, which panic if they're broken. So a program that says `must not panic` can't use the package, though one that says `must only panic explicitly` can.

@@ -80,8 +80,16 @@ release_and_expect <<'END'
 1 [2, 0, 1]
 END
 
-# Callers copy the README's examples, so those have to release too.
-awk '/^```/ { is_code = /stet/; next } is_code' "$package/README.md" > src/main.stet
+# Callers copy the README's examples, so those have to release too. Each begins with an import.
+readme_program() {
+  awk -v wanted="$1" '
+    /^```/ { is_code = /stet/; next }
+    is_code && /^import/ { number++ }
+    is_code && number == wanted
+  ' "$package/README.md" > src/main.stet
+}
+
+readme_program 1
 release_and_expect <<'END'
 (5, 4) is true
 (4, 5) is false
@@ -92,4 +100,9 @@ release_and_expect <<'END'
 (6, 5) is true
 (5, 6) is false
 repeating(2)
+END
+
+readme_program 2
+release_and_expect <<'END'
+2986 trees burned in 112 steps
 END
