@@ -3,6 +3,9 @@
 # cell and rule, is left with no claim to prove but its own.
 set -eu
 
+# slow/importers.sh passes a rule of chance that might panic in place of the last one.
+last_gamble=${1:-'gamble("heads".lower_ascii(), vote)'}
+
 package=$PWD
 folder=$(mktemp -d)
 trap 'rm -rf "$folder"' EXIT
@@ -11,8 +14,8 @@ stet new "$folder/user" tool empty > /dev/null
 cd "$folder/user"
 stet add "$package" local/automata
 
-cat > src/main.stet <<'END'
-import local/automata { Automaton, Layout, Neighborhood, Rule, Source }
+sed "s/LAST_GAMBLE/$last_gamble/" > src/main.stet <<'END'
+import local/automata { Automaton, Chance, ChanceRule, Layout, Neighborhood, Rule, Source }
 
 type Tank { liters: Int, label: Text = "", weight: F64 = 0.0 }
   claim @liters >= 0
@@ -31,6 +34,28 @@ fn play<Cell: Owned + Copy + Equal>(take cell: Cell, take rule: Rule<Cell>) -> I
   game.world.step(rule)
   game.turns += 1
   game.turns
+}
+
+fn gamble<Cell: Owned + Copy + Equal>(take cell: Cell, take rule: ChanceRule<Cell>) -> Int {
+  claim if succeeds { result == 1 }
+
+  neighborhood = Neighborhood.von_neumann()
+  layout = Layout<Cell> { width: 2, height: 2, neighborhood, edge: :wrap }
+  var game = Game { world: Automaton(layout, cell) }
+  game.world.set(0, 0, automata.choose(automata.certain(cell), 1, 0, 0, 0))
+  game.world.step_by_chance(rule, 1)
+  game.turns += 1
+  game.turns
+}
+
+fn vote<Cell: Owned + Copy>(_cell: Cell, neighbors: [Cell]) -> List<Chance<Cell>> {
+  neighbors.map(neighbor => (neighbor, 1.0))
+}
+
+fn leak(tank: Tank, neighbors: [Tank], share: Int) -> List<Chance<Tank>> {
+  require neighbors.size == 4
+
+  [(fill(tank, neighbors, share), 1), (tank, 3)]
 }
 
 fn ring<Cell>(x: Int, y: Int, side: Int) -> Source<Cell> {
@@ -54,12 +79,15 @@ fn main() {
     + play(1, add)
     + play(Tank { liters: 8 }, fill(_, _, 2))
     + play(Set.of([1]), drift)
+    + gamble(true, vote)
+    + gamble(0.5, vote)
+    + LAST_GAMBLE
   Console.print("{turns}")
 }
 END
 
 stet release -o out/program < /dev/null
-test "$(out/program < /dev/null)" = 4
+test "$(out/program < /dev/null)" = 7
 
 # This has a line for each claim that the release needed, which begins with the claim's file.
 stet prove -v < /dev/null > "$folder/proved" 2>&1
