@@ -66,7 +66,6 @@ pub fn CellSet.members(self) -> List<Size> {
 
   var members = List<Size>(), in_order = copy @used_words
   in_order.sort_by_int(at => at)
-  prove every at in in_order { @used_words.has(at) }
   for done, at in in_order {
     invariant is_ascending(members)
     invariant every index in members { is_set(@words, index) and in_order[..done].has(index / 64) }

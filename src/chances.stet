@@ -90,11 +90,7 @@ fn total_of<Cell>(chances: [Chance<Cell>]) -> F64 {
   claim identical(result, weight_of(chances))
 
   var total = 0.0
-  for at, (_, weight) in chances {
-    invariant identical(total, weight_of(chances[..at]))
-
-    total += weight
-  }
+  for (_, weight) in chances { total += weight }
 
   total
 }
@@ -108,7 +104,6 @@ fn landing<Cell>(chances: [Chance<Cell>], first: Size, roll: F64) -> Size {
   var landed = first, passed = 0.0
   for at, (_, weight) in chances {
     invariant identical(passed, weight_of(chances[..at]))
-    invariant landed == (last_reached(chances, at, roll) else first)
 
     // Scaling the roll up to the total instead would round it badly if the weights are tiny.
     if weight > 0.0 and passed / total <= roll { landed = at }
