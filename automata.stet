@@ -6,14 +6,14 @@ pub module
 // types. A user's release would have to prove those again for their own cell and rule, and that
 // often fails. Use a claim with a condition, such as `is_valid`. The scripts in test/ check this.
 
-import ./src/cell_sets { CellSet, is_ascending, size_is_count }
+import ./src/cell_sets { CellSet, is_ascending }
 import ./src/chances { Luck, has_rivals, is_sound, pick, picked_at }
 import ./src/layouts
 import ./src/neighborhoods
 import ./src/repeats { RepeatFinder, has_no_overdue_cycle, has_repeat }
 import ./src/updates {
   AnyRule, Draw, chances_at, chance_outcome, is_first_failure, is_settled, is_near_a_change,
-  is_quiet, lists_changes, outcome, sleepers_are_quiet, sleepers_stay_quiet,
+  is_quiet, lists_changes, lists_uncertain, outcome, sleepers_are_quiet, sleepers_stay_quiet,
 }
 import ./src/wirings { Wiring }
 
@@ -313,9 +313,11 @@ pub fn Automaton.step_by_chance(
     })
   }
 
+  // A `count` would take a proof that the rule returns for every cell, as `lists_changes` explains.
   claim if was_valid and succeeds {
-    result.uncertain == range_list(0, @cells.size)
-      .count(index => has_rivals(chances_at(@layout(), old @cells, index, used)))
+    any indexes: List<Size> {
+      lists_uncertain(indexes, @layout(), old @cells, used) and result.uncertain == indexes.size
+    }
   }
 
   claim identical(@layout(), (old self).layout())
@@ -397,11 +399,7 @@ pub fn Automaton.step_by_chance(
 
   proof if was_valid {
     sleepers_stay_quiet(@wiring.layout, old @cells, @cells, @awake, :chance(used))
-    size_is_count(
-      uncertain,
-      range_list(0, @cells.size)
-        .map(index => has_rivals(chances_at(@layout(), old @cells, index, used))),
-    )
+    prove lists_uncertain(uncertain, @layout(), old @cells, used)
   }
 
   @generation += 1

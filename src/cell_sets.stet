@@ -26,21 +26,6 @@ pub spec fn is_ascending(indexes: [Size]) -> Bool {
   }
 }
 
-// A list of the places where the flags are true is as long as their count.
-pub proof fn size_is_count(indexes: [Size], flags: [Bool]) {
-  require is_ascending(indexes), every index in indexes { index < flags.size }
-  require every index in 0..flags.size {
-    flags[index] == any listed in indexes { listed == index }
-  }
-
-  claim indexes.size == flags.count(flag => flag)
-  decreases flags.size
-
-  if flags.last() is some(last) {
-    size_is_count(indexes[..indexes.size - Int(last)], flags[..flags.size - 1])
-  }
-}
-
 pub fn CellSet.new(cell_count: Size) -> CellSet {
   claim every index: Int { not result.has(index) }
 

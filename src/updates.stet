@@ -299,6 +299,22 @@ spec fn leaves_alone<Cell: Owned + Copy + Equal>(
   }
 }
 
+// The list has the index of each uncertain cell once, and nothing else.
+pub spec fn lists_uncertain<Cell: Owned + Copy + Equal>(
+  indexes: [Size],
+  layout: Layout<Cell>,
+  cells: [Cell],
+  rule: fn(Cell, [Cell]) -> List<Chance<Cell>>,
+) -> Bool {
+  require cells.size == layout.width * layout.height
+
+  is_ascending(indexes)
+    and (every index in indexes { index < cells.size })
+    and every index in 0..cells.size {
+      indexes.has(index) == has_rivals(chances_at(layout, cells, index, rule))
+    }
+}
+
 // The failure is true of its cell, and every cell before that has a good list.
 pub spec fn is_first_failure<Cell: Owned + Copy + Equal>(
   failure: BadWeights,
