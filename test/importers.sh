@@ -3,8 +3,8 @@
 # cell and rule, is left with no claim to prove but its own.
 set -eu
 
-# slow/importers.sh passes a rule of chance that might panic in place of the last one.
-last_gamble=${1:-'gamble("heads".lower_ascii(), vote)'}
+# slow/importers.sh passes other rules of chance in place of the last one.
+last_gamble=${1:-'gamble(7, vote)'}
 
 package=$PWD
 folder=$(mktemp -d)
