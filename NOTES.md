@@ -2,6 +2,7 @@
 
 ## Open questions about the spec
 - **May the report gain a field?** It has to say how many cells were uncertain, even under a plain rule, and programs with plain rules have to build unchanged. We gave `Report` the field `uncertain`, which defaults to 0, so code that reads, builds or compares reports is unaffected. But a pattern that lists all three old fields now needs a `..`, and a report that's printed whole shows the fourth. The alternative is a second type of report for steps by chance, which no code could share with the first.
+- **Does "released as easily" include the time?** A release with a rule of chance needs nothing more from its author, but can take minutes longer in the cases that README.md gives. The alternative is to claim less about steps by chance.
 
 ## Rules that must always hold
 These all go by `==`: values that are equal are the same.
