@@ -43,6 +43,16 @@ pub fn Stencil.new<Cell: Owned + Copy>(layout: Layout<Cell>, offsets: [Offset]) 
 
 pub fn Stencil.covers(self, x: Int, y: Int) -> Bool { @left <= x < @right and @top <= y < @bottom }
 
+// Returns the first index from this one on that the stencil doesn't cover, or the number of cells
+// if there's none. It takes constant time, so a walk along the grid's rim pays nothing for the
+// rest.
+pub fn Stencil.skip_covered<Cell: Owned + Copy>(self, layout: Layout<Cell>, index: Size) -> Size {
+  (x, y) = layout.position_of(index)
+  if not @covers(x, y) { return index }
+  if @right < layout.width { return layout.index_of(@right, y) }
+  layout.index_of(0, if @left > 0 { y + 1 } else { @bottom })
+}
+
 // Returns a stride for each offset, which is right for the cells of row y that the stencil covers.
 pub fn Stencil.strides(self, y: Int) -> [Int] {
   if y % 2 == 0 { @even_row_strides } else { @odd_row_strides }

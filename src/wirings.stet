@@ -85,9 +85,9 @@ fn find_edge_readers<Cell: Owned + Copy>(
   }
 
   var readers = Map<Size, List<Size>>()
-  for reader in 0..layout.cell_count() {
+  var reader = forward.skip_covered(layout, 0)
+  while reader < layout.cell_count() {
     (x, y) = layout.position_of(reader)
-    if forward.covers(x, y) { continue }
     for at, offset in layout.neighborhood.offsets {
       invariant if fits {
         every done in 0..reader {
@@ -106,6 +106,8 @@ fn find_edge_readers<Cell: Owned + Copy>(
       if not layout.contains(column, row) { fail :edge_leads_outside(to_x, to_y) }
       readers.get_or_insert(layout.index_of(column, row), []).push(reader)
     }
+
+    reader = forward.skip_covered(layout, reader + 1)
   }
 
   readers
