@@ -41,7 +41,7 @@ pub type Rule<Cell> = fn(Cell, [Cell]) -> Cell
 // It's given what a plain rule is, and takes settings in the same way.
 pub type ChanceRule<Cell> = fn(Cell, [Cell]) -> List<Chance<Cell>>
 
-// Where the grid is heading, if it's left to the same rule with no edits.
+// Where the grid is heading, if it's left to the same rule and edge with no edits.
 pub type Status =
   // The step changed something or had an uncertain cell, and no repeat has been found so far.
   | changing
@@ -181,6 +181,17 @@ pub fn Automaton.set(edit self, x: Int, y: Int, take cell: Cell) fails OutsideGr
   proof if (old self).is_valid() and @last_rule is some(rule) {
     sleepers_stay_quiet(@wiring.layout, old @cells, @cells, @awake, rule)
   }
+}
+
+// Replaces the edge between steps. It fails for one that a new grid would be refused for, and then
+// changes nothing. Setting it to an edge that's equal to its own does nothing.
+pub fn Automaton.set_edge(edit self, take edge: Edge<Cell>) fails LayoutError {
+  if edge == @layout().edge { return }
+
+  // This may fail or panic, so it comes before anything else is touched.
+  @wiring = Wiring(Layout { ..@layout(), edge })
+  @wiring.wake_rim(edit @awake)
+  @repeats.restart(@cells)
 }
 
 // Advances every cell by one generation, all at once. A cell whose next state is equal to its

@@ -164,6 +164,20 @@ pub fn Wiring.wake(self, changed: Size, edit awake: CellSet) {
   }
 }
 
+// Adds to `awake` every cell that has a neighbor outside the grid.
+pub fn Wiring.wake_rim(self, edit awake: CellSet) {
+  var index = @forward.skip_covered(@layout, 0)
+  while index < @layout.cell_count() {
+    (x, y) = @layout.position_of(index)
+    for offset in @layout.neighborhood.offsets {
+      (to_x, to_y) = @layout.neighborhood.tiling.follow(x, y, offset)
+      if not @layout.contains(to_x, to_y) { awake.add(index) }
+    }
+
+    index = @forward.skip_covered(@layout, index + 1)
+  }
+}
+
 fn Wiring.wake_direct_readers(self, changed: Size, edit awake: CellSet) {
   require changed < @layout.cell_count()
   claim every index: Int {
