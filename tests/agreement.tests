@@ -1,7 +1,7 @@
-// Runs the package beside the model, through random layouts, rules and edits.
+// Runs the package beside the model, through random layouts, rules, edits and edges.
 import automata {
-  Automaton, BadWeights, Chance, ChanceRule, Change, Edge, Layout, Neighborhood, Offset, Rule,
-  Source, Status, Tiling, certain,
+  Automaton, BadWeights, Chance, ChanceRule, Change, Edge, Layout, LayoutError, Neighborhood,
+  Offset, Rule, Source, Status, Tiling, certain,
 }
 import random
 import ./model { Model }
@@ -103,8 +103,8 @@ fn flicker(cell: Int, neighbors: [Int]) -> List<Chance<Int>> {
 
 type AnyRule = plain(Rule<Int>) | chance(ChanceRule<Int>)
 
-// Which rules a run draws from.
-type Mix = only_plain | with_chance
+// Which rules a run draws from, and whether it replaces its edge as well.
+type Mix = only_plain | with_chance | with_chance_and_edges
 
 fn random_rule(edit rng: random.Rng, mix: Mix) -> AnyRule {
   if mix is :only_plain { return :plain(plain_rule(edit rng)) }
@@ -138,8 +138,8 @@ fn random_model(edit rng: random.Rng, take layout: Layout<Int>, sparseness: Int)
   Model { layout, rows }
 }
 
-// Keeps every grid since the last edit, new rule or uncertain cell, and so sees a repeat the moment
-// it happens.
+// Keeps every grid since the last edit, new rule, new edge or uncertain cell, and so sees a repeat
+// the moment it happens.
 type History { first_seen: Map<List<Int>, Int>, steps: Int = 0, first_repeat: Repeat? = none }
 
 type Repeat { step: Int, period: Int }
@@ -161,7 +161,23 @@ fn History.allows(self, status: Status) -> Bool {
   status == :repeating(period) or (status == :changing and @steps < deadline)
 }
 
-// Before each step, there's a new rule with a chance of 1 in `calm`, and likewise some edits.
+// Offers both an edge, and returns whether they took it in place of a different one. A custom edge
+// may be made for a grid with one more row, and so lead outside.
+fn offer_edge(edit rng: random.Rng, edit world: Automaton<Int>, edit model: Model) -> Bool {
+  edge = random_edge(edit rng, model.layout.width, model.layout.height + rng.below(2))
+  if not model.accepts(edge) {
+    expect Automaton(Layout { ..model.layout, edge }, 0) fails LayoutError(wanted)
+      and world.set_edge(edge) fails LayoutError(found)
+      and found == wanted
+    return false
+  }
+
+  world.set_edge(edge)
+  replace(edit model.layout.edge, edge) != edge
+}
+
+// Before each step, there's a new rule with a chance of 1 in `calm`, and likewise some edits and
+// some edges.
 fn run_beside_model(edit rng: random.Rng, take start: Model, steps: Int, calm: Int, mix: Mix) {
   var model = start, rule = random_rule(edit rng, mix), history = History(model)
   var last_rule: AnyRule? = none
@@ -169,6 +185,7 @@ fn run_beside_model(edit rng: random.Rng, take start: Model, steps: Int, calm: I
 
   // The cells that have changed since the last step began, and those that it left to luck.
   var stirred = Set<(Int, Int)>(), uncertain = Set<(Int, Int)>()
+  var has_new_edge = false
   for _ in 0..steps {
     if rng.below(calm) == 0 { rule = random_rule(edit rng, mix) }
     edit_count = if rng.below(calm) == 0 { 1 + rng.below(3) } else { 0 }
@@ -181,7 +198,22 @@ fn run_beside_model(edit rng: random.Rng, take start: Model, steps: Int, calm: I
       }
     }
 
-    due = if last_rule == rule { model.count_due(stirred, uncertain) } else { world.cells.size }
+    while mix is :with_chance_and_edges and rng.below(calm) == 0 {
+      if offer_edge(edit rng, edit world, edit model) {
+        history = History(model)
+        has_new_edge = true
+      }
+
+      expect world.cells == model.cells() and world.generation == model.generation
+      expect world.layout() == model.layout
+    }
+
+    due = if last_rule == rule {
+      model.count_due(stirred, uncertain, has_new_edge)
+    } else {
+      world.cells.size
+    }
+
     before = copy model
     report = match rule {
       :plain(plain) => {
@@ -210,6 +242,7 @@ fn run_beside_model(edit rng: random.Rng, take start: Model, steps: Int, calm: I
     if uncertain.is_empty() { history.add(model) } else { history = History(model) }
     expect history.allows(report.status)
     stirred = Set.of(report.changes.map(change => (change.x, change.y)))
+    has_new_edge = false
   }
 }
 
@@ -219,7 +252,7 @@ fn run_small(seed: Int, steps: Int, calm: Int, mix: Mix) {
   run_beside_model(edit rng, model, steps, calm, mix)
 }
 
-test "every step agrees with the model, through edits and new rules" {
+test "every step agrees with the model, through edits, new rules and new edges" {
   run_small(each(0..600), steps: 40, calm: 5, mix: each(Mix.all))
 }
 

@@ -1,6 +1,6 @@
 // A slow automaton that updates every cell in every step. It's written from the spec and the
 // README, and calls none of the package's code but `choose`, for a cell's luck.
-import automata { BadWeights, ChanceRule, Layout, Offset, Rule, Source, choose }
+import automata { BadWeights, ChanceRule, Edge, Layout, Offset, Rule, Source, choose }
 
 pub data Model { layout: Layout<Int>, rows: List<List<Int>>, generation: Int = 0 }
 
@@ -40,13 +40,39 @@ pub fn Model.step_by_chance(edit self, take rule: ChanceRule<Int>, seed: Int) ->
   uncertain
 }
 
-// Counts the cells that were uncertain, that are at one of these places, or that read one.
-pub fn Model.count_due(self, places: Set<(Int, Int)>, uncertain: Set<(Int, Int)>) -> Int {
+// Whether a new grid of this size and neighborhood could have the edge.
+pub fn Model.accepts(self, take edge: Edge<Int>) -> Bool {
+  if edge is :wrap and @layout.neighborhood.tiling is :hexagonal {
+    return not is_odd(@layout.height)
+  }
+
+  trial = Model { ..self, layout: Layout { ..@layout, edge } }
+  for y in 0..@layout.height {
+    for x in 0..@layout.width {
+      for offset in @layout.neighborhood.offsets {
+        :cell(column, row) = trial.source(x, y, offset) else continue
+        if not @is_inside((column, row)) { return false }
+      }
+    }
+  }
+
+  true
+}
+
+// Counts the cells that were uncertain, that are at one of these places, that read one, or that
+// look at a new edge.
+pub fn Model.count_due(
+  self,
+  places: Set<(Int, Int)>,
+  uncertain: Set<(Int, Int)>,
+  has_new_edge: Bool,
+) -> Int {
   var count = 0
   for y in 0..@layout.height {
     for x in 0..@layout.width {
       is_affected = places.has((x, y)) or @layout.neighborhood.offsets.any(offset => {
-        @source(x, y, offset) is :cell(column, row) and places.has((column, row))
+        (has_new_edge and not @is_inside(@target(x, y, offset)))
+          or (@source(x, y, offset) is :cell(column, row) and places.has((column, row)))
       })
 
       if is_affected or uncertain.has((x, y)) { count += 1 }
@@ -63,7 +89,16 @@ fn Model.neighbor(self, x: Int, y: Int, offset: Offset) -> Int {
   }
 }
 
+fn Model.is_inside(self, place: (Int, Int)) -> Bool {
+  0 <= place.0 < @layout.width and 0 <= place.1 < @layout.height
+}
+
 fn Model.source(self, x: Int, y: Int, offset: Offset) -> Source<Int> {
+  (column, row) = @target(x, y, offset)
+  @shown_at(column, row)
+}
+
+fn Model.target(self, x: Int, y: Int, offset: Offset) -> (Int, Int) {
   var column = x + offset.dx, row = y
   is_hexagonal = @layout.neighborhood.tiling is :hexagonal
 
@@ -78,7 +113,7 @@ fn Model.source(self, x: Int, y: Int, offset: Offset) -> Source<Int> {
     row -= 1
   }
 
-  @shown_at(column, row)
+  (column, row)
 }
 
 fn Model.shown_at(self, x: Int, y: Int) -> Source<Int> {
