@@ -120,6 +120,17 @@ fn check_quiet_grid() {
   // A glider moves one cell diagonally in 4 steps, so that's 4 * side to get around a torus.
   check(world.step(life).status == :repeating(4 * 4096), "the glider's repeat wasn't reported")
   check(quiet_steps < full_step * 2, "50,000 quiet steps took longer than two full ones")
+
+  // By now the glider is over 200 cells from any edge.
+  new_edges = timed("20 more, each after a new edge", () => {
+    for turn in 0..20 {
+      world.set_edge(if turn % 2 == 0 { :mirror } else { :wrap })
+      world.step(life)
+    }
+  })
+
+  check(world.cells.count(is_alive => is_alive) == 5, "the glider didn't survive the new edges")
+  check(new_edges < full_step, "20 new edges took longer than a full step")
 }
 
 type Land = tree | fire | ash

@@ -1,6 +1,6 @@
 // A quiet area costs nothing. A report's `visited` only counts runs of the rule, so these tests
 // count all the work that's done, in the test runner's own steps, which no machine's speed affects.
-import automata { Automaton, Edge, Layout, Neighborhood, Rule, Side, Chance, certain }
+import automata { Automaton, Edge, Layout, Neighborhood, Offset, Rule, Side, Chance, certain }
 import runtime
 import sim
 import ./helpers { life }
@@ -118,6 +118,46 @@ fn work_of_lingering(side: Side) -> Int {
 
 test "an uncertain cell takes the same work on a large grid as on a small one" {
   expect work_of_lingering(256) == work_of_lingering(64)
+}
+
+// Returns the work of giving a quiet grid each kind of edge, with a step after each.
+fn work_of_new_edges(width: Side, height: Side, take neighborhood: Neighborhood) -> Int {
+  var world = Automaton(Layout<Bool> { width, height, neighborhood, edge: :wrap }, false)
+  world.step(keep)
+  edges: List<Edge<Bool>> = [:fixed(true), :mirror, :nearest, :custom(dark), :wrap]
+  work_of(() => {
+    for edge in edges {
+      world.set_edge(edge)
+      world.step(keep)
+    }
+  })
+}
+
+fn dark(_x: Int, _y: Int) -> automata.Source<Bool> { :value(false) }
+
+// The larger grid has 4 times the rim, and 16 times the area.
+test "a new edge takes work for the grid's rim, and not for its area" {
+  neighborhood = each(Neighborhood.moore(), Neighborhood.hexagonal())
+  expect work_of_new_edges(256, 256, neighborhood) <= 5 * work_of_new_edges(64, 64, neighborhood)
+}
+
+test "a new edge takes no work for a side that no cell looks past" {
+  upward = Neighborhood { tiling: :square, offsets: [Offset { dx: 0, dy: -1 }] }
+  expect work_of_new_edges(4, 4096, upward) == work_of_new_edges(4, 64, upward)
+}
+
+fn work_of_keeping_the_edge(side: Side) -> Int {
+  var world = started(side, glider)
+  work_of(() => {
+    for _ in 0..10 {
+      world.set_edge(:wrap)
+      world.step(life)
+    }
+  })
+}
+
+test "an edge that's equal to the last takes the same work on a large grid as on a small one" {
+  expect work_of_keeping_the_edge(256) == work_of_keeping_the_edge(64)
 }
 
 // A run is some spells, each of which makes a few edits and then follows one rule for a while.
