@@ -13,7 +13,8 @@ import ./src/neighborhoods
 import ./src/repeats { RepeatFinder, has_no_overdue_cycle, has_repeat }
 import ./src/updates {
   AnyRule, Draw, chances_at, chance_outcome, is_first_failure, is_settled, is_near_a_change,
-  is_quiet, lists_changes, lists_uncertain, outcome, sleepers_are_quiet, sleepers_stay_quiet,
+  is_quiet, lists_changes, lists_uncertain, outcome, sleepers_are_quiet, sleepers_ignore_the_edge,
+  sleepers_stay_quiet,
 }
 import ./src/wirings { Wiring }
 
@@ -186,12 +187,34 @@ pub fn Automaton.set(edit self, x: Int, y: Int, take cell: Cell) fails OutsideGr
 // Replaces the edge between steps. It fails for one that a new grid would be refused for, and then
 // changes nothing. Setting it to an edge that's equal to its own does nothing.
 pub fn Automaton.set_edge(edit self, take edge: Edge<Cell>) fails LayoutError {
+  spec wanted = Layout { ..(old self).layout(), edge: old edge }
+  spec is_new = old edge != (old self).layout().edge
+
+  claim identical(@cells, old @cells) and @generation == old @generation
+  claim identical(@last_rule, old @last_rule)
+  claim fails == (is_new and not wanted.is_valid())
+
+  // A new edge is in force, and the search for a repeat starts afresh. Any other leaves no trace.
+  claim if succeeds and is_new {
+    identical(@layout(), wanted) and identical(@repeats.history, [@cells])
+  } else {
+    identical(self, old self)
+  }
+
+  // It wakes no more than the cells that look outside.
+  claim every index: Int {
+    if @awake.has(index) { (old @awake).has(index) or @layout().looks_outside(index) }
+  }
+
   if edge == @layout().edge { return }
 
   // This may fail or panic, so it comes before anything else is touched.
   @wiring = Wiring(Layout { ..@layout(), edge })
   @wiring.wake_rim(edit @awake)
   @repeats.restart(@cells)
+  proof if (old self).is_valid() and @last_rule is some(rule) {
+    sleepers_ignore_the_edge((old self).layout(), @layout(), @cells, @awake, rule)
+  }
 }
 
 // Advances every cell by one generation, all at once. A cell whose next state is equal to its

@@ -60,3 +60,12 @@ pub fn any_look(world: Automaton<Int>, x: Int, y: Int) -> Int? { world.get(x, y)
 pub fn any_edit(edit world: Automaton<Int>, x: Int, y: Int, cell: Int) fails automata.OutsideGrid {
   world.set(x, y, cell)
 }
+
+pub fn any_new_edge(edit world: Automaton<Int>, take edge: Edge<Int>) fails automata.LayoutError {
+  world.set_edge(edge)
+}
+
+// Floats are here too, since walls that are equal needn't be the same, as with 0.0 and -0.0.
+pub fn any_new_wall(edit plate: Automaton<F64>, degrees: F64) fails automata.LayoutError {
+  plate.set_edge(:fixed(degrees))
+}

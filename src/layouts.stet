@@ -148,6 +148,14 @@ pub spec fn Layout.source(self, reader: Int, offset: Offset) -> Source<Cell> {
   if @contains(x, y) { :cell(x, y) } else { @beyond_edge(x, y) }
 }
 
+// The cell has a neighbor outside the grid, so the edge has a say in what it sees.
+pub spec fn Layout.looks_outside(self, reader: Int) -> Bool {
+  0 <= reader < @width * @height and any offset in @neighborhood.offsets {
+    (x, y) = @target(reader, offset)
+    not @contains(x, y)
+  }
+}
+
 pub spec fn Layout.reads_by(self, reader: Int, offset: Offset, index: Int) -> Bool {
   require 0 <= reader < @width * @height
 

@@ -44,9 +44,11 @@ pub fn Stencil.new<Cell: Owned + Copy>(layout: Layout<Cell>, offsets: [Offset]) 
 pub fn Stencil.covers(self, x: Int, y: Int) -> Bool { @left <= x < @right and @top <= y < @bottom }
 
 // Returns the first index from this one on that the stencil doesn't cover, or the number of cells
-// if there's none. It takes constant time, so a walk along the grid's rim pays nothing for the
-// rest.
+// if there's none. It takes constant time, so a walk along the rim pays nothing for the rest.
 pub fn Stencil.skip_covered<Cell: Owned + Copy>(self, layout: Layout<Cell>, index: Size) -> Size {
+  claim result >= index and not @covers(result % layout.width, result / layout.width)
+  claim every skipped in index..result { @covers(skipped % layout.width, skipped / layout.width) }
+
   (x, y) = layout.position_of(index)
   if not @covers(x, y) { return index }
   if @right < layout.width { return layout.index_of(@right, y) }

@@ -420,3 +420,23 @@ pub proof fn sleepers_stay_quiet<Cell: Owned + Copy + Equal>(
       or identical(layout.neighbors(before, reader), layout.neighbors(after, reader))
   }
 }
+
+// And it's safe after a new edge, since a cell that's still asleep never looks outside.
+pub proof fn sleepers_ignore_the_edge<Cell: Owned + Copy + Equal>(
+  before: Layout<Cell>,
+  after: Layout<Cell>,
+  cells: [Cell],
+  awake: CellSet,
+  rule: AnyRule<Cell>,
+) {
+  require identical(after, Layout { ..before, edge: after.edge })
+  require cells.size == before.width * before.height
+  require sleepers_are_quiet(before, cells, awake, rule)
+  require every index in 0..cells.size { awake.has(index) or not after.looks_outside(index) }
+
+  claim sleepers_are_quiet(after, cells, awake, rule)
+
+  prove every reader in 0..cells.size {
+    awake.has(reader) or identical(before.neighbors(cells, reader), after.neighbors(cells, reader))
+  }
+}

@@ -87,6 +87,14 @@ fn find_edge_readers<Cell: Owned + Copy>(
   var readers = Map<Size, List<Size>>()
   var reader = forward.skip_covered(layout, 0)
   while reader < layout.cell_count() {
+    invariant if fits {
+      every done in 0..min(reader, layout.width * layout.height) {
+        every other in layout.neighborhood.offsets { is_listed(readers, layout, done, other) }
+      }
+    }
+
+    decreases layout.cell_count() - reader
+
     (x, y) = layout.position_of(reader)
     for at, offset in layout.neighborhood.offsets {
       invariant if fits {
@@ -166,15 +174,31 @@ pub fn Wiring.wake(self, changed: Size, edit awake: CellSet) {
 
 // Adds to `awake` every cell that has a neighbor outside the grid.
 pub fn Wiring.wake_rim(self, edit awake: CellSet) {
-  var index = @forward.skip_covered(@layout, 0)
-  while index < @layout.cell_count() {
-    (x, y) = @layout.position_of(index)
-    for offset in @layout.neighborhood.offsets {
-      (to_x, to_y) = @layout.neighborhood.tiling.follow(x, y, offset)
-      if not @layout.contains(to_x, to_y) { awake.add(index) }
+  claim every index: Int {
+    if @is_valid() {
+      awake.has(index) == ((old awake).has(index) or @layout.looks_outside(index))
+    }
+  }
+
+  var reader = @forward.skip_covered(@layout, 0)
+  while reader < @layout.cell_count() {
+    invariant every index: Int {
+      if @is_valid() {
+        awake.has(index)
+          == ((old awake).has(index) or (index < reader and @layout.looks_outside(index)))
+      }
     }
 
-    index = @forward.skip_covered(@layout, index + 1)
+    decreases @layout.cell_count() - reader
+
+    (x, y) = @layout.position_of(reader)
+    looks_outside = @layout.neighborhood.offsets.any(offset => {
+      (to_x, to_y) = @layout.neighborhood.tiling.follow(x, y, offset)
+      not @layout.contains(to_x, to_y)
+    })
+
+    if looks_outside { awake.add(reader) }
+    reader = @forward.skip_covered(@layout, reader + 1)
   }
 }
 
