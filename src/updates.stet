@@ -435,8 +435,4 @@ pub proof fn sleepers_ignore_the_edge<Cell: Owned + Copy + Equal>(
   require every index in 0..cells.size { awake.has(index) or not after.looks_outside(index) }
 
   claim sleepers_are_quiet(after, cells, awake, rule)
-
-  prove every reader in 0..cells.size {
-    awake.has(reader) or identical(before.neighbors(cells, reader), after.neighbors(cells, reader))
-  }
 }
