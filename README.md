@@ -42,6 +42,7 @@ demo/main.stet is a longer program, with a forest fire that spreads by chance on
 | `choose(list, seed, generation, x, y)` | Returns the state that a list yields there, and fails if its weights are bad. |
 | `get(x, y)` | Returns a cell, or none outside the grid. |
 | `set(x, y, cell)` | Replaces a cell between steps, and fails outside the grid. An edit isn't among the next step's changes. |
+| `set_edge(edge)` | Replaces the edge between steps, and fails for one that a new grid would be refused for. |
 | `cells`, `generation`, `layout()` | The whole grid in reading order, the number of steps so far, and the layout. |
 
 **Cells** can be of any type that can be copied and compared with `==`, and values that are equal count as the same. So a cell whose next state equals its current one is left alone, even if that's 0.0 against -0.0. If a rule tells equal values apart, by a zero's sign or a Map's order, then the grid can differ from a plain loop's, and can leave a cycle that's still reported. A NaN equals nothing, so a grid that holds one never freezes or repeats. To be exact about floats, wrap them in a type whose own `equals` compares their `bits()`.
@@ -76,7 +77,7 @@ fn cylinder(x: Int, y: Int, width: Int, height: Int) -> automata.Source<Bool> {
 
 For diffusion that has to keep its total, use `:wrap`, or `:nearest` with `moore(1)` or `von_neumann(1)`. At a larger radius or on hexagons, `:nearest` shows some cells more often than others, as `:mirror` does, so the total drifts. On 20 × 20, with each cell moving halfway to its neighbors' mean, 100 units in a corner become 141.7 in 200 steps with `von_neumann(2)`, and 180.8 with `moore(2)`.
 
-**The status** is `:frozen` whenever a step changes nothing and has no uncertain cell. It's `:repeating(period)`, with the shortest period, once the whole grid has compared equal to an earlier one. That may be late, since only two earlier grids are kept: by under 32 steps if the period is at most 32, and otherwise by at most twice the steps that it took to repeat. An edit that changes a cell, a different rule, or a step with an uncertain cell starts the search afresh. Anything else is `:changing`, even a step that by luck changed nothing.
+**The status** is `:frozen` whenever a step changes nothing and has no uncertain cell. It's `:repeating(period)`, with the shortest period, once the whole grid has compared equal to an earlier one. That may be late, since only two earlier grids are kept: by under 32 steps if the period is at most 32, and otherwise by at most twice the steps that it took to repeat. An edit that changes a cell, a different rule or edge, or a step with an uncertain cell starts the search afresh. Anything else is `:changing`, even a step that by luck changed nothing.
 
 ## Chance
 
@@ -115,15 +116,41 @@ fn main() {
 
 **Bad weights** fail the step with `BadWeights { x, y, problem }`, for the first such cell in reading order, and leave the automaton as if the step had never been tried. The problem is `:empty` for a list with no states, `:negative`, `:infinite` or `:not_a_number` for a weight, and `:zero_total` or `:infinite_total` for their sum.
 
+## Changing the edge
+
+`set_edge` takes any edge that a new grid does, and cells see it from the next step on. Here the walls around a plate are warm by day and cool by night:
+
+```stet
+import local/automata { Automaton, Layout, Neighborhood }
+
+fn conduct(degrees: F64, neighbors: [F64]) -> F64 { (degrees + neighbors.sum()) / 5.0 }
+
+fn main() {
+  neighborhood = Neighborhood.von_neumann()
+  var plate = Automaton(Layout<F64> { width: 9, height: 9, neighborhood, edge: :fixed(10.0) }, 10.0)
+  for wall in [30.0, 5.0] {
+    plate.set_edge(:fixed(wall))
+    for _ in 0..50 { plate.step(conduct) }
+    center = plate.get(4, 4) else panic("the plate has a center")
+    Console.print("With walls at {wall}, the center reaches {center.to_fixed(1)}")
+  }
+}
+```
+
+The cells and the generation stay as they are, so a run by chance goes on with its luck. If you call it several times between steps, the last edge that was accepted is used. An edge that a new grid would be refused for fails with the same `LayoutError`, and changes nothing.
+
+Edges are compared with `==`, and a custom one by its function and settings. If the new one is equal to the current one, the current one stays in force and nothing happens. So you can set the edge before every step, and still be told of a repeat while it holds steady.
+
 ## Cost
 
-The first step visits every cell. After that, a step visits only the cells that changed, those that read them and those that were uncertain. The step that finds a repeat also compares two whole grids. Every step copies and compares the rule's settings, so wrap a large table in `Frozen`, which saves the copy, and the comparison too unless it holds floats.
+The first step visits every cell. After that, a step visits only the cells that changed, those that read them and those that were uncertain. After a new edge, it also visits the cells that look outside the grid, and `set_edge` itself takes time for just that rim. The step that finds a repeat also compares two whole grids. Every step copies and compares the rule's settings, so wrap a large table in `Frozen`, which saves the copy, and the comparison too unless it holds floats.
 
 So the package pays off where most of the grid is quiet. Where it's all busy, a hand-written loop is faster, and the cheaper the rule, the wider the gap. These times are from an optimized build of test/large.stet:
 
 | Grid | A step takes about | Against a hand-written loop |
 |-|-|-|
 | Life on 4096 × 4096, with a lone glider | 1 µs | |
+| The same with a new edge before each step, counting `set_edge` | 4 ms | |
 | Life on 1000 × 1000, from a random soup | 20 ms | twice as long |
 | Diffusion of floats on 512 × 512 with four neighbors, where every cell changes | 10 ms | 9 to 35 times as long, by how tight the loop is; about 25 for the one in that file |
 | A fire from one spark on 512 × 512, spreading by chance | 0.2 ms, over its first 100 steps | a fortieth as long |
@@ -131,16 +158,16 @@ So the package pays off where most of the grid is quiet. Where it's all busy, a 
 
 Where every cell is uncertain, as under lightning, nothing is skipped, however small the odds. Each step runs the rule, makes its list and draws for every cell, at about 60 ns each, and the status is always `:changing`. The report still lists only the real changes. To keep a forest quiet, leave lightning out of the rule, and `set` the cells that it strikes.
 
-An automaton holds three copies of the grid and about 1 more byte a cell. Each cell that's seen through the edge takes about 100 bytes more, and an index for each look at it beyond the first few. That adds up at a large radius: wrapping 256 × 256 takes about 20 MB at radius 13, and 1.2 GB at 50. A step also needs an index for each cell that it visits, another for each that's uncertain, and a `Change` for each that it changes. Neighbors are copied for the rule, so wrap a large cell in `Frozen`. A side can be from 1 to 2^31 - 1 cells, but a grid or a radius that's far too large for memory panics at once, as a list of that size would.
+An automaton holds three copies of the grid and about 1 more byte a cell. Each cell that's seen through the edge takes about 100 bytes more, and an index for each look at it beyond the first few. That adds up at a large radius: wrapping 256 × 256 takes about 20 MB at radius 13, and 1.2 GB at 50. `set_edge` holds that for both edges until it returns. A step also needs an index for each cell that it visits, another for each that's uncertain, and a `Change` for each that it changes. Neighbors are copied for the rule, so wrap a large cell in `Frozen`. A side can be from 1 to 2^31 - 1 cells, but a grid or a radius that's far too large for memory panics at once, as a list of that size would.
 
 ## What's proved, and what's tested
 
 These are proved, for grids of Ints under any rule, plain or of chance, and any edge, and for the cells and rules of the demo and test/large.stet, which include floats. Other cell types run the same code, but are only tested. The proofs assume that the rule doesn't panic, and are about the calls that return.
 
 **Stepping**
-- After a step, every cell is what the rule makes of it and its neighbors in the previous generation, whether it was visited or skipped. Under a rule of chance, that's what `choose` gives for its list. That holds after edits and changes of rule or seed too.
+- After a step, every cell is what the rule makes of it and its neighbors in the previous generation, whether it was visited or skipped. Under a rule of chance, that's what `choose` gives for its list. That holds after edits and changes of rule, edge or seed too.
 - The changes are exactly the cells that changed, each once and in reading order, with their old and new states.
-- Under the last step's rule, a step visits only the cells that have changed since that step began, those that read them, and those that were uncertain in it.
+- Under the last step's rule, a step visits only the cells that have changed since that step began, those that read them, those that were uncertain in it, and those that look outside if there's been a new edge.
 - A plain step that stops where it would first run the rule leaves the grid as it was, and all of this still holds for later steps. That's where a rule's panic would leave it.
 
 **Chance**
@@ -150,25 +177,27 @@ These are proved, for grids of Ints under any rule, plain or of chance, and any 
 
 **The status**
 - It's `:frozen` exactly when nothing changed and no cell was uncertain. Then every state that has weight in any cell's list equals that cell.
-- If it's `:repeating(period)`, two whole grids that many steps apart were equal, with no edit, change of rule or uncertain cell since the first, and no grid between them equaled the first.
-- If the grid has been going around a cycle for as long as the limits above allow, it isn't `:changing`. The limits count from the last edit, change of rule or step with an uncertain cell.
+- If it's `:repeating(period)`, two whole grids that many steps apart were equal, with no edit, change of rule or edge, or uncertain cell since the first, and no grid between them equaled the first.
+- If the grid has been going around a cycle for as long as the limits above allow, it isn't `:changing`. The limits count from the last edit, change of rule or edge, or step with an uncertain cell.
 
 **Grids**
 - Making a grid fails exactly when hexagons wrap at an odd height, or a cell looks through a custom edge at a cell that isn't there.
 - `new` gives every cell its value, and `filled_by` puts each in its place, which is proved for a function that reads a list.
 - `get` returns the cell at its place, or none exactly when that's outside the grid. `set` changes no cell but its own, and fails exactly when that's outside the grid.
+- `set_edge` never changes a cell or the generation. Given an edge that isn't equal to the current one, it fails exactly when making such a grid would, and otherwise the layout has that edge, with the same size and neighborhood. An edge that's refused or equal leaves the automaton just as it was.
 - A built-in neighborhood has exactly the other cells within its radius, each once and in reading order. An offset leads the same way from every row.
 - Each edge shows what the table above says, and wrapping, mirrored and nearest edges always show a cell of the grid.
 
 **Only tested**
 - That the odds are fair, even at one in a billion, that neighboring cells, generations and seeds have unrelated luck, and that a seed gives the numbers that it always has. See tests/choosing.tests and tests/chance.tests.
-- The work that each edit and step does apart from its visits, which doesn't grow with the quiet area or with what came before, and the `visited` that it reports. tests/cost.tests counts the work, and the memory of a new grid.
+- That `set_edge` fails with the same error as making the grid does.
+- The work that each edit, new edge and step does apart from its visits, which doesn't grow with the quiet area or with what came before, and the `visited` that it reports. tests/cost.tests counts the work, and the memory of a new grid.
 - The times above. test/large.stet fails only if one is several times worse, beside another from the same run. The memory of a running grid was measured by hand.
 - That what's far too large for memory panics at once, in tests/oversized.tests.
 - Which edges keep a diffusing total, in tests/diffusion.tests.
 - Going on after a real panic, by `tasks.isolated`.
 - That a program which imports the package can be released, with its own cell type, a rule of either kind that might panic, and claims of its own. test/release.sh, test/importers.sh and slow/importers.sh release some, and this page's examples. If a program has claims of its own and a rule of chance that might panic or whose cells hold text, its first release can take up to three minutes longer, while Stet tries proofs that it then does without.
 
-The main test, tests/agreement.tests, runs random layouts, rules of both kinds, seeds, failed steps and edits beside a slow model that updates every cell and remembers every grid. The model takes its luck from `choose`. Its grids go up to 90 × 70 or 300 on one side, with the built-in neighborhoods up to radius 3 and others of up to 24 offsets.
+The main test, tests/agreement.tests, runs random layouts, rules of both kinds, seeds, failed steps, edits and new edges beside a slow model that updates every cell and remembers every grid. The model takes its luck from `choose`. Its grids go up to 90 × 70 or 300 on one side, with the built-in neighborhoods up to radius 3 and others of up to 24 offsets.
 
 **Checked at run time** are the indexes and arithmetic that aren't proved safe, and the ranges of sides and offsets, which panic if they're broken. So a program that says `must not panic` can't use the package, though one that says `must only panic explicitly` can.

@@ -31,6 +31,7 @@ fn play<Cell: Owned + Copy + Equal>(take cell: Cell, take rule: Rule<Cell>) -> I
   var game = Game { world: Automaton(layout, cell) }
   game.world = Automaton.filled_by(game.world.layout(), (_, _) => cell)
   game.world.set(0, 0, game.world.get(1, 1) else cell)
+  game.world.set_edge(:fixed(cell))
   game.world.step(rule)
   game.turns += 1
   game.turns
@@ -43,6 +44,7 @@ fn gamble<Cell: Owned + Copy + Equal>(take cell: Cell, take rule: ChanceRule<Cel
   layout = Layout<Cell> { width: 2, height: 2, neighborhood, edge: :wrap }
   var game = Game { world: Automaton(layout, cell) }
   game.world.set(0, 0, automata.choose(automata.certain(cell), 1, 0, 0, 0))
+  game.world.set_edge(:mirror)
   game.world.step_by_chance(rule, 1)
   game.turns += 1
   game.turns

@@ -43,6 +43,9 @@ fn main() {
   Console.print(belt.cells.map(parcel => "{parcel.label}:{parcel.hops}").join(" "))
   for _ in 0..3 { Console.print("{belt.step(convey(_, _, 0)).status}") }
   Console.print(belt.get(1, 0)?.label else "nothing")
+  belt.set_edge(:custom(loop_back(_, _, 2)))
+  belt.step(convey(_, _, 0))
+  Console.print(belt.cells.map(parcel => parcel.label).join(" "))
 }
 END
 
@@ -52,6 +55,7 @@ changing
 changing
 repeating(3)
 new
+new p2 new
 END
 
 # A program's own claim is about each call that's given its type, and so reaches into the package.
@@ -105,4 +109,10 @@ END
 readme_program 2
 release_and_expect <<'END'
 2986 trees burned in 112 steps
+END
+
+readme_program 3
+release_and_expect <<'END'
+With walls at 30, the center reaches 25.7
+With walls at 5, the center reaches 9.8
 END
