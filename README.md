@@ -162,31 +162,33 @@ An automaton holds three copies of the grid and about 1 more byte a cell. Each c
 
 ## What's proved, and what's tested
 
-These are proved, for grids of Ints under any rule, plain or of chance, and any edge, and for the cells and rules of the demo and test/large.stet, which include floats. Other cell types run the same code, but are only tested. The proofs assume that the rule doesn't panic, and are about the calls that return.
+The next four lists are proved for grids of Ints, under any rule, plain or of chance, and any edge. For Bools, floats and the forests' cells, only the calls and rules that the demo, test/large.stet and proved.stet use are proved. For floats, that's `filled_by`, `set_edge` and a step of diffusion, but not `set` or a step by chance. Everything else runs the same code, but is only tested.
+
+The proofs assume that your rule and your custom edge return without a panic. They also go by `==`. So a cell, rule or edge that equals the current one doesn't replace it, and one that holds a NaN counts as new each time it's given.
 
 **Stepping**
 - After a step, every cell is what the rule makes of it and its neighbors in the previous generation, whether it was visited or skipped. Under a rule of chance, that's what `choose` gives for its list. That holds after edits and changes of rule, edge or seed too.
 - The changes are exactly the cells that changed, each once and in reading order, with their old and new states.
-- Under the last step's rule, a step visits only the cells that have changed since that step began, those that read them, those that were uncertain in it, and those that look outside if there's been a new edge.
-- A plain step that stops where it would first run the rule leaves the grid as it was, and all of this still holds for later steps. That's where a rule's panic would leave it.
+- If the rule is the same as last time, a step visits only the cells that the last step or a later edit changed, those that read them and those that were uncertain. After a new edge, it may also visit those that look outside.
+- A plain step that's stopped just before it runs the rule leaves the grid as it was, and later steps still give the right grid. Going on after a real panic is only tested, on a copy inside `tasks.isolated`.
 
 **Chance**
-- A state with no weight is never chosen, and a cell that isn't uncertain gets its first state that has any.
+- A state with no weight is never chosen. A cell that isn't uncertain gets the first state in its list whose weight is above zero.
 - A step fails exactly when some cell's list is bad, whether that cell would be visited or skipped. It names the first such cell and a fault that its list has, and leaves the automaton just as it was.
 - `uncertain` is the number of uncertain cells in the whole grid, and 0 under a plain rule.
 
 **The status**
-- It's `:frozen` exactly when nothing changed and no cell was uncertain. Then every state that has weight in any cell's list equals that cell.
-- If it's `:repeating(period)`, two whole grids that many steps apart were equal, with no edit, change of rule or edge, or uncertain cell since the first, and no grid between them equaled the first.
-- If the grid has been going around a cycle for as long as the limits above allow, it isn't `:changing`. The limits count from the last edit, change of rule or edge, or step with an uncertain cell.
+- It's `:frozen` exactly when nothing changed and no cell was uncertain. Then no luck could have changed any cell.
+- If it's `:repeating(period)`, then at some point the whole grid came back after that many steps and no sooner, and nothing has disturbed it since that cycle began. A disturbance is an edit, a change of rule or edge, or a step with an uncertain cell.
+- A grid that keeps going around a cycle is reported under 32 steps late if the period is at most 32. Otherwise it's late by at most twice the steps that it took to repeat, counting from the last disturbance.
 
 **Grids**
 - Making a grid fails exactly when hexagons wrap at an odd height, or a cell looks through a custom edge at a cell that isn't there.
-- `new` gives every cell its value, and `filled_by` puts each in its place, which is proved for a function that reads a list.
+- `new` gives every cell its value. `filled_by` puts each cell in its place if your function reads them from a list. Other functions are only tested.
 - `get` returns the cell at its place, or none exactly when that's outside the grid. `set` changes no cell but its own, and fails exactly when that's outside the grid.
-- `set_edge` never changes a cell or the generation. Given an edge that isn't equal to the current one, it fails exactly when making such a grid would, and otherwise the layout has that edge, with the same size and neighborhood. An edge that's refused or equal leaves the automaton just as it was.
+- `set_edge` never changes a cell, the generation, the size or the neighborhood. It refuses a new edge exactly when making a grid with it would fail, and otherwise the layout has that edge. An edge that's refused, or equals the current one, leaves the automaton just as it was.
 - A built-in neighborhood has exactly the other cells within its radius, each once and in reading order. An offset leads the same way from every row.
-- Each edge shows what the table above says, and wrapping, mirrored and nearest edges always show a cell of the grid.
+- Each edge shows what the table of edges says, and wrapping, mirrored and nearest edges always show a cell of the grid.
 
 **Only tested**
 - That the odds are fair, even at one in a billion, that neighboring cells, generations and seeds have unrelated luck, and that a seed gives the numbers that it always has. See tests/choosing.tests and tests/chance.tests.
@@ -195,7 +197,6 @@ These are proved, for grids of Ints under any rule, plain or of chance, and any 
 - The times above. test/large.stet fails only if one is several times worse, beside another from the same run. The memory of a running grid was measured by hand.
 - That what's far too large for memory panics at once, in tests/oversized.tests.
 - Which edges keep a diffusing total, in tests/diffusion.tests.
-- Going on after a real panic, by `tasks.isolated`.
 - That a program which imports the package can be released, with its own cell type, a rule of either kind that might panic, and claims of its own. test/release.sh, test/importers.sh and slow/importers.sh release some, and this page's examples. If a program has claims of its own and a rule of chance that might panic or whose cells hold text, its first release can take up to three minutes longer, while Stet tries proofs that it then does without.
 
 The main test, tests/agreement.tests, runs random layouts, rules of both kinds, seeds, failed steps, edits and new edges beside a slow model that updates every cell and remembers every grid. The model takes its luck from `choose`. Its grids go up to 90 × 70 or 300 on one side, with the built-in neighborhoods up to radius 3 and others of up to 24 offsets.
