@@ -1,5 +1,6 @@
 // Different seeds have unrelated luck, and those from 0 to 2^64 - 1 replay as they always have.
-import automata { Automaton, Chance, Layout, Neighborhood, Side, certain }
+import automata { Automaton, Chance, Layout, Neighborhood, Side, certain, choose }
+import random
 
 // Multiplying by this is the usual way to spread seeds out. It's also the generator's own stride.
 const golden_ratio: u64 = 0x9E3779B97F4A7C15
@@ -36,6 +37,67 @@ test "seeds that are spread by the golden ratio each give their own run" {
 
 test "zero and the powers of two each give their own run" {
   expect count_runs(List.filled_by(127, power => i128(1) << power) + [0]) == 128
+}
+
+const any_byte: List<Chance<u8>> = List.filled_by(256, byte => (u8(byte), 1.0))
+
+// Returns 64 bits of a generation's luck, so two that are unrelated as good as never match.
+fn sample(seed: i128, generation: Int = 0) -> List<u8> {
+  List.filled_by(8, x => choose(any_byte, seed, generation, x, 0))
+}
+
+fn are_all_different(seeds: [i128]) -> Bool {
+  Set.of(seeds.map(seed => sample(seed))).size == Set.of(seeds).size
+}
+
+fn seed_of(high: u64, low: u64) -> i128 { (i128(Int.wrap(high)) << 64) + i128(low) }
+
+// Every power of two, its multiple of the golden ratio, and the negatives of both.
+fn spacings() -> List<u64> {
+  List.filled_by(64, power => u64(1) << power).flat_map(step => {
+    [step, 0 -% step, step *% golden_ratio, 0 -% step *% golden_ratio]
+  })
+}
+
+test "no change in a seed's low half makes up for one in its high half" (
+  high: u64,
+  low: u64,
+  at: u8,
+) {
+  other_high = high +% spacings()[at]
+  others = spacings().map(spacing => seed_of(other_high, low +% spacing))
+  expect are_all_different(others + [seed_of(high, low), seed_of(other_high, low)])
+}
+
+test "seeds that are made of the same parts have different luck" (a: u64, b: u64) {
+  halves = [0, 1, a, b, a ^ b, a +% b].flat_map(half => [half, ~half, stir(half, 0)])
+  expect are_all_different(halves.flat_map(high => halves.map(low => seed_of(high, low))))
+}
+
+test "no seed's run is another's from a later generation" (low: u64) {
+  var samples = Set<List<u8>>()
+  for high in -1..=1 {
+    for stride in 0..9 {
+      seed = seed_of(u64.wrap(high), low +% u64(stride) *% golden_ratio)
+      for generation in 0..3 { expect samples.add(sample(seed, generation)) }
+    }
+  }
+}
+
+fn stir(key: u64, number: Int) -> u64 {
+  var rng = random.stream(key, number)
+  rng.next()
+}
+
+// Users replay runs by this formula, so it's written out here, apart from the package's.
+test "a seed below 2^64 has the luck that it always had" (
+  seed: u64,
+  generation: Int,
+  x: Int,
+  y: Int,
+) {
+  bits = stir(stir(stir(stir(seed, 0), generation), y), x)
+  expect choose(any_byte, seed, generation, x, y) == u8(bits >> 56)
 }
 
 type Land = tree | fire | ash
