@@ -16,6 +16,8 @@ These all go by `==`: values that are equal are the same.
 9. A step that fails for bad weights leaves the automaton as if it had never been tried.
 10. Replacing the edge never changes a cell or the generation.
 11. A refused edge leaves the automaton as if I had never asked.
+12. Different seeds have unrelated luck, however I pick them.
+13. A run with a seed from 0 to 2^64 - 1 replays exactly as it always has, and no other seed's luck changes again.
 
 ## Other rules
 - A cell isn't its own neighbor in the built-in neighborhoods. A custom one may list (0, 0), or an offset twice.

@@ -112,6 +112,8 @@ fn main() {
 
 **Luck** depends only on the seed, the generation, and the cell's column and row, and is the same in every build. The seed is any integer, and one will do for a whole run. To replay a step in your own loop, give `choose` each cell's list and the `generation` from before that step, so 0 for the first. The list's order is part of the choice.
 
+**Different seeds** have unrelated luck, whatever their signs, sizes or spacing, so number your trials as you like. Two share a run only by a fluke, about as rare as two random 64-bit numbers matching, unless the run leaves little to luck. A seed from 0 to 2^64 - 1 has the luck that it always had. A negative or larger one has had its luck changed once, so a run from before this promise won't replay with it.
+
 **A cell is uncertain** in a step if two unequal states have weights above zero, whichever is chosen. It's visited again in the next step, but if it stayed as it was, it isn't among the changes and doesn't wake its readers. Other settings, or a switch between `step` and `step_by_chance`, make a different rule. A different seed doesn't.
 
 **Bad weights** fail the step with `BadWeights { x, y, problem }`, for the first such cell in reading order, and leave the automaton as if the step had never been tried. The problem is `:empty` for a list with no states, `:negative`, `:infinite` or `:not_a_number` for a weight, and `:zero_total` or `:infinite_total` for their sum.
@@ -191,7 +193,7 @@ The proofs assume that your rule and your custom edge return without a panic. Th
 - Each edge shows what the table of edges says, and wrapping, mirrored and nearest edges always show a cell of the grid.
 
 **Only tested**
-- That the odds are fair, even at one in a billion, that neighboring cells, generations and seeds have unrelated luck, and that a seed gives the numbers that it always has. See tests/choosing.tests and tests/chance.tests.
+- That the odds are fair, even at one in a billion, that neighboring cells and generations have unrelated luck, as different seeds do, and that a seed's numbers don't change. See tests/choosing.tests, tests/chance.tests and tests/seeds.tests.
 - That `set_edge` fails with the same error as making the grid does.
 - The work that each edit, new edge and step does apart from its visits, which doesn't grow with the quiet area or with what came before, and the `visited` that it reports. tests/cost.tests counts the work, and the memory of a new grid.
 - The times above. test/large.stet fails only if one is several times worse, beside another from the same run. The memory of a running grid was measured by hand.

@@ -26,20 +26,27 @@ BadWeights is Shown {
 }
 
 // The luck of one generation under one seed. Users replay runs by it, so it must never change.
-pub type Luck { key: u64 }
+//
+// A seed has 128 bits, so one word can't keep them all apart. `key` is different for each low half,
+// and `salt` for each high half that goes with it.
+pub type Luck { key: u64, salt: u64 }
 
 pub fn Luck.new(seed: i128, generation: Int) -> Luck {
-  Luck { key: stir(stir(u64.wrap(seed), Int(seed >> 64)), generation) }
+  (high, low) = (u64.wrap(seed >> 64), u64.wrap(seed))
+  key = stir(stir(low, 0), generation)
+
+  // A row's key is one stir from `key`, so the salt is two, or it could cancel one out.
+  Luck { key, salt: if high == 0 { 0 } else { stir(stir(key ^ high, 0), 0) } }
 }
 
 // Returns a number that's at least 0 and less than 1, in steps of 2^-53.
 fn Luck.at(self, x: Int, y: Int) -> F64 {
-  var rng = random.stream(stir(@key, y), x)
+  var rng = random.stream(stir(@key, y) ^ @salt, x)
   rng.float()
 }
 
-// Each number is mixed in on its own, so that a change in one can't make up for a change in
-// another.
+// This scrambles the sum of the key and a multiple of the number, so a change in one can make up
+// for a change in the other. Stir a key that the user chose with 0 before any other number.
 fn stir(key: u64, number: Int) -> u64 {
   var rng = random.stream(key, number)
   rng.next()

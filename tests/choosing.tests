@@ -38,12 +38,13 @@ test "luck is the same in every build" {
   chances = List.filled_by(4096, state => (state, 1.0))
   expect choose(chances, 0, 0, 0, 0) == 3242
   expect choose(chances, 1, 0, 0, 0) == 101
-  expect choose(chances, -7, 19, 9, 3) == 3328
+  expect choose(chances, -7, 19, 9, 3) == 182
+  expect choose(chances, 1 << 126, 0, 0, 0) == 444
   expect choose(chances, Int.max_value(), 1 << 40, (1 << 31) - 2, 5) == 1755
 
   // These two seeds have the same low 64 bits.
   expect choose(chances, u64.max_value(), 1, 2, 3) == 1017
-  expect choose(chances, -1, 1, 2, 3) == 1886
+  expect choose(chances, -1, 1, 2, 3) == 3142
 }
 
 // A search found these places, whose luck is within a billionth of each end of its range.

@@ -24,11 +24,26 @@ fn coin_run(seed: i128, side: Side = 10, steps: Int = 20) -> List<Bool> {
 
 fn count_runs(seeds: [i128]) -> Int { Set.of(seeds.map(seed => coin_run(seed))).size }
 
-test "seeds that are far apart give different runs" {
-  expect coin_run(4354685564936845354) != coin_run(-5382687378899015554)
-  expect coin_run(0) != coin_run(1 << 126)
-  expect coin_run(1 << 63) != coin_run(1 << 125)
-  expect coin_run(-1) != coin_run(u64.max_value())
+const far_pairs: List<(i128, i128)> = [
+  (4354685564936845354, -5382687378899015554),
+  (0, 1 << 126),
+  (1 << 63, 1 << 125),
+  (-1, (1 << 64) - 1),
+]
+
+test "seeds that are far apart give different runs, which agree in half of their cells" {
+  (seed, other) = each(far_pairs)
+  expect coin_run(seed) != coin_run(other)
+
+  (these, those) = (coin_run(seed, side: 1000, steps: 1), coin_run(other, side: 1000, steps: 1))
+  var matches = 0
+  for index, coin in these { matches += Int(coin == those[index]) }
+  expect 497_500 <= matches <= 502_500
+}
+
+test "the seeds around zero each give their own run" {
+  set_time_limit(120s)
+  expect count_runs(List.filled_by(10_000, i => i128(i - 5000))) == 10_000
 }
 
 test "seeds that are spread by the golden ratio each give their own run" {
