@@ -43,6 +43,7 @@ demo/main.stet is a longer program, with a forest fire that spreads by chance on
 | `get(x, y)` | Returns a cell, or none outside the grid. |
 | `set(x, y, cell)` | Replaces a cell between steps, and fails outside the grid. An edit isn't among the next step's changes. |
 | `set_edge(edge)` | Replaces the edge between steps, and fails for one that a new grid would be refused for. |
+| `is_valid()` | Is for your claims. It's true of a new automaton, every call keeps it true, and most of a step's claims depend on it. |
 | `cells`, `generation`, `layout()` | The whole grid in reading order, the number of steps so far, and the layout. |
 
 **Cells** can be of any type that can be copied and compared with `==`, and values that are equal count as the same. So a cell whose next state equals its current one is left alone, even if that's 0.0 against -0.0. If a rule tells equal values apart, by a zero's sign or a Map's order, then the grid can differ from a plain loop's, and can leave a cycle that's still reported. A NaN equals nothing, so a grid that holds one never freezes or repeats. To be exact about floats, wrap them in a type whose own `equals` compares their `bits()`.

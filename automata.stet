@@ -222,11 +222,7 @@ pub fn Automaton.set_edge(edit self, take edge: Edge<Cell>) fails LayoutError {
 pub fn Automaton.step(edit self, take rule: Rule<Cell>) -> ignorable Report<Cell> {
   spec was_valid = (old self).is_valid()
   spec is_same_rule = old @last_rule == some(:plain(old rule))
-  spec used = if old @last_rule is some(:plain(last)) and last == old rule {
-    last
-  } else {
-    old rule
-  }
+  spec used = (old self).rule_used_for(:plain(old rule))
 
   // Every cell, skipped or not, ends up as the rule says from the previous generation alone.
   claim if was_valid {
@@ -248,7 +244,7 @@ pub fn Automaton.step(edit self, take rule: Rule<Cell>) -> ignorable Report<Cell
   claim (result.status is :frozen) == result.changes.is_empty()
   claim result.uncertain == 0
   claim identical(@layout(), (old self).layout()) and @generation == old @generation + 1
-  claim identical(@last_rule, some(:plain(used)))
+  claim identical(@last_rule, some(used))
 
   // Under the last step's rule, only the cells that are awake are visited. And only those that
   // change or read a change are left awake.
@@ -267,16 +263,16 @@ pub fn Automaton.step(edit self, take rule: Rule<Cell>) -> ignorable Report<Cell
     (if is_same_rule { old @repeats.history } else { [old @cells] }) + [@cells],
   )
 
-  (in_force, due) = @begin_step(rule)
+  (in_force, due) = @begin_step(:plain(rule))
 
   // Nothing is written until every cell has been read.
   changes = updates.changes_among(due, @wiring, @cells, in_force)
   updates.apply(changes, @wiring, edit @cells, edit @awake, edit @repeats)
   proof if was_valid {
-    sleepers_stay_quiet(@wiring.layout, old @cells, @cells, @awake, :plain(in_force))
+    sleepers_stay_quiet(@wiring.layout, old @cells, @cells, @awake, in_force)
   }
 
-  @last_rule = :plain(in_force)
+  @last_rule = in_force
   @generation += 1
   @repeats.note_step(@cells, is_frozen: changes.is_empty())
   Report { status: status_of(changes.is_empty(), @repeats.period), changes, visited: due.size }
@@ -284,13 +280,10 @@ pub fn Automaton.step(edit self, take rule: Rule<Cell>) -> ignorable Report<Cell
 
 // Returns the rule to run and the cells to run it on. If the rule panics, the automaton is left as
 // this leaves it, so this is a method of its own, which has to keep it valid.
-fn Automaton.begin_step(edit self, take rule: Rule<Cell>) -> (Rule<Cell>, List<Size>) {
+fn Automaton.begin_step(edit self, take rule: AnyRule<Cell>) -> (AnyRule<Cell>, List<Size>) {
   claim identical(@cells, old @cells) and @generation == old @generation
   claim identical(@wiring, old @wiring)
-  claim identical(
-    result.0,
-    if old @last_rule is some(:plain(last)) and last == old rule { last } else { old rule },
-  )
+  claim identical(result.0, (old self).rule_used_for(old rule))
   claim is_ascending(result.1)
   claim if (old self).is_valid() {
     every index in 0..@cells.size {
@@ -301,7 +294,7 @@ fn Automaton.begin_step(edit self, take rule: Rule<Cell>) -> (Rule<Cell>, List<S
   // The last rule is taken out until the step is done, so that if it never is, the next step visits
   // every cell.
   awake = @awake.drain()
-  if @last_rule.take() is some(:plain(last)) and last == rule { return (last, awake) }
+  if @last_rule.take() is some(last) and last == rule { return (last, awake) }
 
   // An area that was quiet under one rule needn't be under another.
   @repeats.restart(@cells)
@@ -317,11 +310,7 @@ pub fn Automaton.step_by_chance(
 ) -> ignorable Report<Cell> fails BadWeights {
   spec was_valid = (old self).is_valid()
   spec was_same_rule = old @last_rule == some(:chance(old rule))
-  spec used = if old @last_rule is some(:chance(last)) and last == old rule {
-    last
-  } else {
-    old rule
-  }
+  spec used = (old self).rule_used_for(:chance(old rule))
 
   // It fails exactly when some cell's list is bad, skipped or not, and then leaves no trace.
   claim if fails { identical(self, old self) }
@@ -347,7 +336,6 @@ pub fn Automaton.step_by_chance(
     })
   }
 
-  // A `count` would take a proof that the rule returns for every cell, as `lists_changes` explains.
   claim if was_valid and succeeds {
     any indexes: List<Size> {
       lists_uncertain(indexes, @layout(), old @cells, used) and result.uncertain == indexes.size
@@ -356,7 +344,7 @@ pub fn Automaton.step_by_chance(
 
   claim identical(@layout(), (old self).layout())
   claim if succeeds {
-    @generation == old @generation + 1 and identical(@last_rule, some(:chance(used)))
+    @generation == old @generation + 1 and identical(@last_rule, some(used))
   }
 
   // Under the last step's rule, whatever the seed, only the cells that are awake are visited. And
@@ -396,9 +384,10 @@ pub fn Automaton.step_by_chance(
 
   // This may fail or panic, so nothing is touched until it's over, not even by `begin_step`.
   luck = Luck(seed, @generation)
-  is_same_rule = @last_rule is some(:chance(last)) and last == rule
+  given: AnyRule<Cell> = :chance(rule)
+  is_same_rule = @last_rule is some(last) and last == given
   due = if is_same_rule { @awake.members() } else { @every_index() }
-  in_force = if is_same_rule and @last_rule is some(:chance(last)) { last } else { rule }
+  in_force = if is_same_rule and @last_rule is some(last) { last } else { given }
   prove identical(in_force, used)
   prove is_ascending(due)
   prove if was_valid {
@@ -418,7 +407,7 @@ pub fn Automaton.step_by_chance(
   }
 
   if not is_same_rule {
-    @last_rule = :chance(rule)
+    @last_rule = given
     @repeats.restart(@cells)
   }
 
@@ -432,7 +421,7 @@ pub fn Automaton.step_by_chance(
   }
 
   proof if was_valid {
-    sleepers_stay_quiet(@wiring.layout, old @cells, @cells, @awake, :chance(used))
+    sleepers_stay_quiet(@wiring.layout, old @cells, @cells, @awake, used)
     prove lists_uncertain(uncertain, @layout(), old @cells, used)
   }
 
@@ -448,6 +437,11 @@ pub fn Automaton.step_by_chance(
 
   status = status_of(is_frozen, @repeats.period)
   Report { changes, visited: due.size, status, uncertain: uncertain.size }
+}
+
+// The rule that a step runs if it's given this one.
+spec fn Automaton.rule_used_for(self, rule: AnyRule<Cell>) -> AnyRule<Cell> {
+  if @last_rule is some(last) and last == rule { last } else { rule }
 }
 
 fn Automaton.every_index(self) -> List<Size> { List.filled_by(@cells.size, index => index) }

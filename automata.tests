@@ -15,7 +15,7 @@ fn keep(is_alive: Bool, _neighbors: [Bool]) -> Bool { is_alive }
 // `begin_step`, and before anything else is written, so stopping there leaves the same automaton.
 test "after a step that was cut short, the next one gives the full update's grid" {
   var world = turned_blinker()
-  _ = if each(false, true) { world.begin_step(life) } else { world.begin_step(keep) }
+  _ = world.begin_step(if each(false, true) { :plain(life) } else { :plain(keep) })
   expect picture(world) == [".....", "..#..", "..#..", "..#..", "....."] and world.generation == 1
 
   report = world.step(life)

@@ -14,12 +14,28 @@ pub type AnyRule<Cell> =
   | plain(fn(Cell, [Cell]) -> Cell)
   | chance(fn(Cell, [Cell]) -> List<Chance<Cell>>)
 
-// Runs the rule on each cell that's due, and returns what it would change.
+// Code and definitions alike run a rule only through these two, which return none for a rule of the
+// other kind. To a proof, an optional result is also none if the call panics. So the definitions
+// hold up in a user's release, where nothing shows that the rule returns.
+
+fn AnyRule.state_for<Cell: Owned>(self, cell: Cell, neighbors: [Cell]) -> Cell? {
+  claim if self is :plain(rule) { identical(result, some(rule(cell, neighbors))) }
+
+  if self is :plain(rule) { some(rule(cell, neighbors)) } else { none }
+}
+
+fn AnyRule.chances_for<Cell: Owned>(self, cell: Cell, neighbors: [Cell]) -> List<Chance<Cell>>? {
+  claim if self is :chance(rule) { identical(result, some(rule(cell, neighbors))) }
+
+  if self is :chance(rule) { some(rule(cell, neighbors)) } else { none }
+}
+
+// Runs a plain rule on each cell that's due, and returns what it would change.
 pub fn changes_among<Cell: Owned + Copy + Equal>(
   due: [Size],
   wiring: Wiring<Cell>,
   cells: [Cell],
-  rule: fn(Cell, [Cell]) -> Cell,
+  rule: AnyRule<Cell>,
 ) -> List<Change<Cell>> {
   spec layout = wiring.layout
   require cells.size == wiring.layout.cell_count()
@@ -51,7 +67,7 @@ pub fn changes_among<Cell: Owned + Copy + Equal>(
 
     wiring.gather(cells, index, edit neighbors)
     before = cells[index]
-    after = rule(before, neighbors)
+    after = rule.state_for(before, neighbors) else panic("the rule is a plain one")
     if after != before {
       (x, y) = wiring.layout.position_of(index)
       changes.push(Change { x, y, before, after })
@@ -69,7 +85,7 @@ pub fn draw_among<Cell: Owned + Copy + Equal>(
   due: [Size],
   wiring: Wiring<Cell>,
   cells: [Cell],
-  rule: fn(Cell, [Cell]) -> List<Chance<Cell>>,
+  rule: AnyRule<Cell>,
   luck: Luck,
 ) -> Draw<Cell> fails BadWeights {
   spec layout = wiring.layout
@@ -147,7 +163,7 @@ pub fn draw_among<Cell: Owned + Copy + Equal>(
 
     wiring.gather(cells, index, edit neighbors)
     before = cells[index]
-    possible = rule(before, neighbors)
+    possible = rule.chances_for(before, neighbors) else panic("the rule is one of chance")
     (x, y) = wiring.layout.position_of(index)
     picked = pick(possible, luck, x, y)
     if picked.is_uncertain { uncertain.push(index) }
@@ -214,18 +230,18 @@ pub spec fn outcome<Cell: Owned + Copy + Equal>(
   layout: Layout<Cell>,
   cells: [Cell],
   index: Int,
-  rule: fn(Cell, [Cell]) -> Cell,
+  rule: AnyRule<Cell>,
 ) -> Cell {
   require 0 <= index < cells.size == layout.width * layout.height
 
-  rule(cells[index], layout.neighbors(cells, index))
+  rule.state_for(cells[index], layout.neighbors(cells, index)) else cells[index]
 }
 
 pub spec fn is_quiet<Cell: Owned + Copy + Equal>(
   layout: Layout<Cell>,
   cells: [Cell],
   index: Int,
-  rule: fn(Cell, [Cell]) -> Cell,
+  rule: AnyRule<Cell>,
 ) -> Bool {
   require 0 <= index < cells.size == layout.width * layout.height
 
@@ -237,11 +253,11 @@ pub spec fn chances_at<Cell: Owned + Copy + Equal>(
   layout: Layout<Cell>,
   cells: [Cell],
   index: Int,
-  rule: fn(Cell, [Cell]) -> List<Chance<Cell>>,
+  rule: AnyRule<Cell>,
 ) -> List<Chance<Cell>> {
   require 0 <= index < cells.size == layout.width * layout.height
 
-  rule(cells[index], layout.neighbors(cells, index))
+  rule.chances_for(cells[index], layout.neighbors(cells, index)) else []
 }
 
 // What luck makes of one cell of a grid.
@@ -249,7 +265,7 @@ pub spec fn chance_outcome<Cell: Owned + Copy + Equal>(
   layout: Layout<Cell>,
   cells: [Cell],
   index: Int,
-  rule: fn(Cell, [Cell]) -> List<Chance<Cell>>,
+  rule: AnyRule<Cell>,
   luck: Luck,
 ) -> Cell {
   require 0 <= index < cells.size == layout.width * layout.height
@@ -266,7 +282,7 @@ pub spec fn is_settled<Cell: Owned + Copy + Equal>(
   layout: Layout<Cell>,
   cells: [Cell],
   index: Int,
-  rule: fn(Cell, [Cell]) -> List<Chance<Cell>>,
+  rule: AnyRule<Cell>,
 ) -> Bool {
   require 0 <= index < cells.size == layout.width * layout.height
 
@@ -293,9 +309,11 @@ spec fn leaves_alone<Cell: Owned + Copy + Equal>(
 ) -> Bool {
   opaque
 
+  require neighbors.size <= Size.max_items()
+
   match rule {
-    :plain(plain) => plain(cell, neighbors) == cell
-    :chance(chance) => only_gives(chance(cell, neighbors), cell)
+    :plain(_) => (rule.state_for(cell, neighbors) else cell) == cell
+    :chance(_) => only_gives(rule.chances_for(cell, neighbors) else [], cell)
   }
 }
 
@@ -304,7 +322,7 @@ pub spec fn lists_uncertain<Cell: Owned + Copy + Equal>(
   indexes: [Size],
   layout: Layout<Cell>,
   cells: [Cell],
-  rule: fn(Cell, [Cell]) -> List<Chance<Cell>>,
+  rule: AnyRule<Cell>,
 ) -> Bool {
   require cells.size == layout.width * layout.height
 
@@ -320,7 +338,7 @@ pub spec fn is_first_failure<Cell: Owned + Copy + Equal>(
   failure: BadWeights,
   layout: Layout<Cell>,
   cells: [Cell],
-  rule: fn(Cell, [Cell]) -> List<Chance<Cell>>,
+  rule: AnyRule<Cell>,
 ) -> Bool {
   require cells.size == layout.width * layout.height
 
@@ -333,8 +351,6 @@ pub spec fn is_first_failure<Cell: Owned + Copy + Equal>(
 }
 
 // The list has each cell whose next state differs, once and in reading order, and nothing else.
-// `next` isn't a list, since making one would take a proof that the rule returns for every cell,
-// and a user's release would spend a long time looking for that.
 pub spec fn lists_changes<Cell: Owned + Copy + Equal>(
   changes: [Change<Cell>],
   layout: Layout<Cell>,
