@@ -144,6 +144,8 @@ The cells and the generation stay as they are, so a run by chance goes on with i
 
 Edges are compared with `==`, and a custom one by its function and settings. If the new one is equal to the current one, the current one stays in force and nothing happens. So you can set the edge before every step, and still be told of a repeat while it holds steady.
 
+The exception is an edge that holds a NaN, which equals nothing. It's new each time that you set it, so setting it before every step hides a repeat, and a loop that waits for one never ends. Set such an edge once and leave it alone. Or, for a wall of "no data", make the cells `F64?` and set `:fixed(none)`.
+
 ## Cost
 
 The first step visits every cell. After that, a step visits only the cells that changed, those that read them and those that were uncertain. After a new edge, it also visits the cells that look outside the grid, and `set_edge` itself takes time for just that rim. The step that finds a repeat also compares two whole grids. Every step copies and compares the rule's settings, so wrap a large table in `Frozen`, which saves the copy, and the comparison too unless it holds floats.

@@ -165,3 +165,30 @@ test "an edge that's equal to the last, or is refused, doesn't put off the repor
 
   expect world.step(drift).status is not :changing
 }
+
+fn flip<Cell: Owned + Copy + Equal>(cell: Cell, _neighbors: [Cell], off: Cell, on: Cell) -> Cell {
+  if cell == off { on } else { off }
+}
+
+// Returns the status of a lone cell that has flipped 200 times beside a wall.
+fn status_beside<Cell: Owned + Copy + Equal>(
+  wall: Cell,
+  off: Cell,
+  on: Cell,
+  sets_it_again: Bool,
+) -> automata.Status {
+  layout = Layout<Cell> { width: 1, height: 1, neighborhood: left_only(), edge: :fixed(wall) }
+  var world = Automaton(layout, off), status = automata.Status.changing
+  for _ in 0..200 {
+    if sets_it_again { world.set_edge(:fixed(wall)) }
+    status = world.step(flip<Cell>(_, _, off, on)).status
+  }
+
+  status
+}
+
+test "a wall of NaN is new each time that it's set, and a wall of none isn't" {
+  expect status_beside(F64.nan(), 0.0, 1.0, sets_it_again: false) == :repeating(2)
+  expect status_beside(F64.nan(), 0.0, 1.0, sets_it_again: true) == :changing
+  expect status_beside<F64?>(none, 0.0, 1.0, sets_it_again: true) == :repeating(2)
+}
