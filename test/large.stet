@@ -1,7 +1,7 @@
 // Runs large grids, both busy and quiet, and checks each run's answer and its time. A time is
 // judged against another from the same run, and only fails at several times what the README gives,
 // so that a slow or busy machine still passes.
-import automata { Automaton, Chance, Layout, Neighborhood, Side, certain, choose }
+import automata { Automaton, Chance, Layout, Neighborhood, Report, Side, Source, certain, choose }
 import random
 import runtime
 
@@ -133,6 +133,63 @@ fn check_quiet_grid() {
   check(new_edges < full_step, "20 new edges took longer than a full step")
 }
 
+type Table = Frozen<List<Int>>
+
+fn load_table(last: Int) -> Table {
+  Frozen.of(List.filled_by(9_999_999, index => index) + [last])
+}
+
+fn life_with(is_alive: Bool, neighbors: [Bool], _table: Table) -> Bool { life(is_alive, neighbors) }
+
+fn sure_life_with(is_alive: Bool, neighbors: [Bool], _table: Table) -> List<Chance<Bool>> {
+  certain(life(is_alive, neighbors))
+}
+
+fn wall_with(_x: Int, _y: Int, _table: Table) -> Source<Bool> { :value(false) }
+
+// What has the table as a setting.
+type Holder = rule | rule_of_chance | edge
+
+fn step_with(edit world: Automaton<Bool>, holder: Holder, table: Table) -> ignorable Report<Bool> {
+  match holder {
+    :rule => world.step(life_with(_, _, table))
+    :rule_of_chance => world.step_by_chance(sure_life_with(_, _, table), 1)
+    :edge => {
+      world.set_edge(:custom(wall_with(_, _, table)))
+      world.step(life)
+    }
+  }
+}
+
+fn check_table(holder: Holder) {
+  var world = Automaton.filled_by(torus(40), (x, y) => y == 20 and 19 <= x <= 21)
+  (first, again) = (load_table(last: 0), load_table(last: 0))
+  for _ in 0..40 { step_with(edit world, holder, first) }
+
+  blink = "the blinker didn't go on as before"
+  before = timed("a blinker with 10 million numbers in its {holder}, 1000 steps", () => {
+    for _ in 0..1000 { step_with(edit world, holder, first) }
+  })
+
+  check(is_blinking(step_with(edit world, holder, again)), blink)
+  after = timed("999 after the first with an equal table", () => {
+    for _ in 0..999 {
+      check(is_blinking(step_with(edit world, holder, again)), blink)
+    }
+  })
+
+  check(after < before * 10 + 20ms, "an equal table made the later steps 10 times as slow")
+
+  // A new edge wakes only the rim.
+  report = step_with(edit world, holder, load_table(last: 1))
+  due = if holder is :edge { 21 + 4 * 39 } else { 1600 }
+  check(report.visited == due and report.status == :changing, "a different table went unnoticed")
+}
+
+fn is_blinking(report: Report<Bool>) -> Bool {
+  report.visited == 21 and report.status == :repeating(2)
+}
+
 type Land = tree | fire | ash
 
 // Each fire beside a tree adds 1 to the weight of its catching, and lightning adds its own.
@@ -199,5 +256,6 @@ fn main() {
   check_soup()
   check_diffusion()
   check_quiet_grid()
+  for holder in Holder.all { check_table(holder) }
   check_fires()
 }
