@@ -1,19 +1,8 @@
 // A quiet area costs nothing. A report's `visited` only counts runs of the rule, so these tests
 // count all the work that's done, in the test runner's own steps, which no machine's speed affects.
 import automata { Automaton, Edge, Layout, Neighborhood, Offset, Rule, Side, Chance, certain }
-import runtime
 import sim
-import ./helpers { life }
-
-fn work_of<E>(action: fn() fails E) -> Int fails E {
-  before = work_so_far()
-  action()
-  work_so_far() - before
-}
-
-fn work_so_far() -> Int {
-  runtime.read(:test_steps) else panic("the test runner counts steps")
-}
+import ./helpers { life, work_of }
 
 const blinker = [(3, 4), (4, 4), (5, 4)]
 const glider = [(4, 3), (5, 4), (3, 5), (4, 5), (5, 5)]

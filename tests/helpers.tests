@@ -1,4 +1,5 @@
 import automata { Automaton, Edge, Layout, Neighborhood }
+import runtime
 
 pub fn life(is_alive: Bool, neighbors: [Bool]) -> Bool {
   living = neighbors.count(neighbor => neighbor)
@@ -21,4 +22,14 @@ pub fn picture(world: Automaton<Bool>) -> List<Text> {
   world.cells.chunks(world.layout().width).map(row => {
     row.map(is_alive => if is_alive { "#" } else { "." }).join("")
   })
+}
+
+pub fn work_of<E>(action: fn() fails E) -> Int fails E {
+  before = work_so_far()
+  action()
+  work_so_far() - before
+}
+
+fn work_so_far() -> Int {
+  runtime.read(:test_steps) else panic("the test runner counts steps")
 }

@@ -1,0 +1,102 @@
+// Settings that are equal to those in force, but aren't the very same.
+import automata { Automaton, Chance, Layout, Neighborhood, Offset, Report, Source, certain }
+import ./helpers { work_of }
+
+// The test runner counts work for a list of Ints even when it's compared with itself, so this holds
+// pairs.
+type Table = Frozen<List<(Int, Bool)>>
+
+const table_size = 20_000
+
+// Two of these are equal if their tables are. The zero's sign shows which of them is in force.
+data Settings { table: Table, zero: F64 }
+
+// The table shares no memory with any other, and only its last number depends on the shift.
+fn Settings.new(shift: Int, zero: F64) -> Settings {
+  Settings { table: Frozen.of(List.filled(table_size - 1, (0, true)) + [(shift, true)]), zero }
+}
+
+fn shift_of(table: Table, zero: F64) -> Int { table[table_size - 1].0 + Int(1.0 / zero < 0.0) }
+
+fn drift(_cell: Int, neighbors: [Int], table: Table, zero: F64) -> Int {
+  (neighbors[0] + shift_of(table, zero)) % 3
+}
+
+fn sure_drift(cell: Int, neighbors: [Int], table: Table, zero: F64) -> List<Chance<Int>> {
+  certain(drift(cell, neighbors, table, zero))
+}
+
+fn wall(_x: Int, _y: Int, table: Table, zero: F64) -> Source<Int> { :value(shift_of(table, zero)) }
+
+fn row() -> Automaton<Int> {
+  neighborhood = Neighborhood { tiling: :square, offsets: [Offset { dx: -1, dy: 0 }] }
+  Automaton(Layout<Int> { width: 4, height: 1, neighborhood, edge: :wrap }, 0)
+}
+
+type Call = step | step_by_chance | set_edge
+
+fn make(edit world: Automaton<Int>, call: Call, settings: Settings) -> Report<Int>? {
+  Settings { table, zero } = settings
+  match call {
+    :step => world.step(drift(_, _, table, zero))
+    :step_by_chance => world.step_by_chance(sure_drift(_, _, table, zero), 1)
+    :set_edge => {
+      world.set_edge(:custom(wall(_, _, table, zero)))
+      none
+    }
+  }
+}
+
+fn refuse(_cell: Int, _neighbors: [Int]) -> List<Chance<Int>> { [] }
+
+fn lead_outside(x: Int, y: Int) -> Source<Int> { :cell(x, y) }
+
+// Something that a program may do between the calls that have settings.
+type Aside = nothing | edit_a_cell | fail_a_step | offer_a_bad_edge | go_on_with_a_copy
+
+fn Aside.happen(self, edit world: Automaton<Int>) {
+  match self {
+    :nothing => {}
+    :edit_a_cell => world.set(1, 0, 2)
+    :fail_a_step => { expect world.step_by_chance(refuse, 1) fails _ }
+    :offer_a_bad_edge => { expect world.set_edge(:custom(lead_outside)) fails _ }
+    :go_on_with_a_copy => world = copy world
+  }
+}
+
+// A turn loads its settings, and then makes the same call with them several times.
+data Turn { call: Call, is_shifted: Bool, is_negative: Bool, asides: [Aside; 3] }
+
+fn Turn.load(self) -> Settings {
+  Settings(Int(@is_shifted), if @is_negative { -0.0 } else { 0.0 })
+}
+
+test "only the first call with a table pays to compare it" (turns: [Turn; 8]) {
+  var world = row()
+  for turn in turns {
+    settings = turn.load()
+    _ = make(edit world, turn.call, settings)
+    for aside in turn.asides {
+      aside.happen(edit world)
+      expect work_of(() => { _ = make(edit world, turn.call, settings) }) < table_size / 4
+    }
+  }
+}
+
+// `steady` is never given equal settings, but only the very ones that it has in force.
+test "settings that are equal never change a cell or a report" (turns: [Turn; 12]) {
+  var world = row(), steady = row()
+  var rule: (Call, Settings)? = none, edge: (Call, Settings)? = none
+  for turn in turns {
+    settings = turn.load()
+    edit last = if turn.call is :set_edge { edge } else { rule }
+    if last != (turn.call, settings) { last = (turn.call, settings) }
+    (_, in_force) = last else panic("it has just been set")
+    for aside in turn.asides {
+      expect make(edit world, turn.call, settings) == make(edit steady, turn.call, in_force)
+      expect world.cells == steady.cells
+      aside.happen(edit world)
+      aside.happen(edit steady)
+    }
+  }
+}
