@@ -1,7 +1,7 @@
 # Notes
 
 ## Open questions about the spec
-None.
+- May a setting's own `equals` have a tolerance? I took it that it may not. To compare a reloaded table only once, a rule or an edge has to count as the same if it equals the one passed just before it. So a setting that creeps by less than its tolerance at each call never comes into force. Stet can't tell such a setting from a table, so the alternative is to compare a reloaded table at every call.
 
 ## Rules that must always hold
 These all go by `==`: values that are equal are the same.
@@ -18,6 +18,7 @@ These all go by `==`: values that are equal are the same.
 11. A refused edge leaves the automaton as if I had never asked.
 12. Different seeds have unrelated luck, however I pick them.
 13. A run with a seed from 0 to 2^64 - 1 replays exactly as it always has, and no other seed's luck changes again.
+14. Passing an equal setting or edge never changes a cell or a report.
 
 ## Other rules
 - A cell isn't its own neighbor in the built-in neighborhoods. A custom one may list (0, 0), or an offset twice.

@@ -48,7 +48,7 @@ demo/main.stet is a longer program, with a forest fire that spreads by chance on
 
 **Cells** can be of any type that can be copied and compared with `==`, and values that are equal count as the same. So a cell whose next state equals its current one is left alone, even if that's 0.0 against -0.0. If a rule tells equal values apart, by a zero's sign or a Map's order, then the grid can differ from a plain loop's, and can leave a cycle that's still reported. A NaN equals nothing, so a grid that holds one never freezes or repeats. To be exact about floats, wrap them in a type whose own `equals` compares their `bits()`.
 
-**Rules** are named functions and not closures, which keeps them pure. Pass a setting as in `world.step(burn(_, _, burn_time))`. The rule or its settings may differ from one step to the next, and that step then visits every cell. Settings are compared with `==`, and if they're equal, the earlier ones stay in force. A NaN among them makes every step's rule a new one, so nothing is skipped and no repeat is found. For randomness, see Chance, below. For behavior that depends on the place, keep the terrain in the cell. To go on after a rule panics, step a copy inside `tasks.isolated`, and keep it if the step returns.
+**Rules** are named functions and not closures, which keeps them pure. Pass a setting as in `world.step(burn(_, _, burn_time))`. The rule or its settings may differ from one step to the next, and that step then visits every cell. Settings are compared with `==`, and if they're equal, the earlier ones stay in force. A NaN among them makes every step's rule a new one, so nothing is skipped and no repeat is found. A setting also counts as the same if it equals the one that was passed just before it. So don't give a setting of a rule or an edge an `equals` with a tolerance, or it could creep any distance and never come into force. For randomness, see Chance, below. For behavior that depends on the place, keep the terrain in the cell. To go on after a rule panics, step a copy inside `tasks.isolated`, and keep it if the step returns.
 
 **Neighborhoods** are `Neighborhood.moore(radius)`, `von_neumann(radius)` and `hexagonal(radius)`, which give a rule its neighbors in reading order. The radius defaults to 1. For your own, list the offsets in the order that you want, as in `Neighborhood { tiling: :square, offsets: [Offset { dx: -1, dy: 0 }, Offset { dx: 1, dy: 0 }] }`.
 
@@ -142,13 +142,13 @@ fn main() {
 
 The cells and the generation stay as they are, so a run by chance goes on with its luck. If you call it several times between steps, the last edge that was accepted is used. An edge that a new grid would be refused for fails with the same `LayoutError`, and changes nothing.
 
-Edges are compared with `==`, and a custom one by its function and settings. If the new one is equal to the current one, the current one stays in force and nothing happens. So you can set the edge before every step, and still be told of a repeat while it holds steady.
+Edges are compared with `==`, and a custom one by its function and settings. If the new one is equal to the current one, the current one stays in force, and no cell or report is affected. So you can set the edge before every step, and still be told of a repeat while it holds steady.
 
 The exception is an edge that holds a NaN, which equals nothing. It's new each time that you set it, so setting it before every step hides a repeat, and a loop that waits for one never ends. Set such an edge once and leave it alone. Or, for a wall of "no data", make the cells `F64?` and set `:fixed(none)`.
 
 ## Cost
 
-The first step visits every cell. After that, a step visits only the cells that changed, those that read them and those that were uncertain. After a new edge, it also visits the cells that look outside the grid, and `set_edge` itself takes time for just that rim. The step that finds a repeat also compares two whole grids. Every step copies and compares the rule's settings, so wrap a large table in `Frozen`, which saves the copy, and the comparison too unless it holds floats.
+The first step visits every cell. After that, a step visits only the cells that changed, those that read them and those that were uncertain. After a new edge, it also visits the cells that look outside the grid, and `set_edge` itself takes time for just that rim. The step that finds a repeat also compares two whole grids. Every step copies and compares the rule's settings, so wrap a large table in `Frozen`, which saves the copy, and the comparison too unless it holds floats or a type with its own `equals`. The same goes for `set_edge` and a custom edge's settings. If you load an equal table and pass that from then on, only the first call that succeeds with it pays to compare it, and the automaton holds on to both tables. Each switch between two equal tables is such a first call.
 
 So the package pays off where most of the grid is quiet. Where it's all busy, a hand-written loop is faster, and the cheaper the rule, the wider the gap. These times are from an optimized build of test/large.stet:
 
@@ -169,7 +169,7 @@ An automaton holds three copies of the grid and about 1 more byte a cell. Each c
 
 The next four lists are proved for grids of Ints, under any rule, plain or of chance, and any edge. For Bools, floats and the forests' cells, only the calls and rules that the demo, test/large.stet and proved.stet use are proved. For floats, that's `filled_by`, `set_edge` and a step of diffusion, but not `set` or a step by chance. Everything else runs the same code, but is only tested.
 
-The proofs assume that your rule and your custom edge return without a panic. They also go by `==`. So a cell, rule or edge that equals the current one doesn't replace it, and one that holds a NaN counts as new each time it's given.
+The proofs assume that your rule and your custom edge return without a panic. They also go by `==`. So a cell, rule or edge that equals the current one doesn't replace it, and one that holds a NaN counts as new each time it's given. Nor does a rule or an edge that equals the last one to count as the same, which is no different unless its `equals` has a tolerance.
 
 **Stepping**
 - After a step, every cell is what the rule makes of it and its neighbors in the previous generation, whether it was visited or skipped. Under a rule of chance, that's what `choose` gives for its list. That holds after edits and changes of rule, edge or seed too.
@@ -191,7 +191,7 @@ The proofs assume that your rule and your custom edge return without a panic. Th
 - Making a grid fails exactly when hexagons wrap at an odd height, or a cell looks through a custom edge at a cell that isn't there.
 - `new` gives every cell its value. `filled_by` puts each cell in its place if your function reads them from a list. Other functions are only tested.
 - `get` returns the cell at its place, or none exactly when that's outside the grid. `set` changes no cell but its own, and fails exactly when that's outside the grid.
-- `set_edge` never changes a cell, the generation, the size or the neighborhood. It refuses a new edge exactly when making a grid with it would fail, and otherwise the layout has that edge. An edge that's refused, or equals the current one, leaves the automaton just as it was.
+- `set_edge` never changes a cell, the generation, the size or the neighborhood. It refuses a new edge exactly when making a grid with it would fail, and otherwise the layout has that edge. An edge that's refused leaves the automaton just as it was. So does one that equals the current one, except that it's kept to compare the next with.
 - A built-in neighborhood has exactly the other cells within its radius, each once and in reading order. An offset leads the same way from every row.
 - Each edge shows what the table of edges says, and wrapping, mirrored and nearest edges always show a cell of the grid.
 
@@ -199,6 +199,7 @@ The proofs assume that your rule and your custom edge return without a panic. Th
 - That the odds are fair, even at one in a billion, that neighboring cells and generations have unrelated luck, as different seeds do, and that a seed's numbers don't change. See tests/choosing.tests, tests/chance.tests and tests/seeds.tests.
 - That `set_edge` fails with the same error as making the grid does.
 - The work that each edit, new edge and step does apart from its visits, which doesn't grow with the quiet area or with what came before, and the `visited` that it reports. tests/cost.tests counts the work, and the memory of a new grid.
+- That a table which is loaded again is compared just once, in tests/settings.tests and test/large.stet.
 - The times above. test/large.stet fails only if one is several times worse, beside another from the same run. The memory of a running grid was measured by hand.
 - That what's far too large for memory panics at once, in tests/oversized.tests.
 - Which edges keep a diffusing total, in tests/diffusion.tests.

@@ -78,6 +78,11 @@ pub type Automaton<Cell: Owned + Copy + Equal> {
   // The cells that `last_rule` might change. It would leave every other cell as it is, for certain.
   awake: CellSet,
   repeats: RepeatFinder<Cell>,
+  // A twin is the latest rule or edge that was given and was equal to the one in force. It's never
+  // run, but the next is compared with it first. That's quick if they share a `Frozen` table, even
+  // though the one in force has its own.
+  rule_twin: AnyRule<Cell>? = none,
+  edge_twin: Edge<Cell>? = none,
 }
   claim every method {
     if (old self).is_valid() { @is_valid() }
@@ -91,6 +96,7 @@ pub spec fn Automaton.is_valid(self) -> Bool {
     and identical(@repeats.history.last(), some(@cells))
     and if @last_rule is some(rule) {
       sleepers_are_quiet(@wiring.layout, @cells, @awake, rule)
+        and (@rule_twin is none or (@rule_twin is :plain(_)) == (rule is :plain(_)))
     } else {
       true
     }
@@ -124,6 +130,7 @@ pub fn Automaton.filled_by(
     result.last_rule is none and identical(result.repeats.history, [result.cells])
   }
 
+  claim if succeeds { result.rule_twin is none and result.edge_twin is none }
   claim fails == not (old layout).is_valid()
 
   // The room comes first, so that a grid that's too large stops here, before each cell is wired.
@@ -158,6 +165,7 @@ pub fn Automaton.set(edit self, x: Int, y: Int, take cell: Cell) fails OutsideGr
 
   claim identical(@layout(), (old self).layout()) and @generation == old @generation
   claim identical(@last_rule, old @last_rule)
+  claim identical(@rule_twin, old @rule_twin) and identical(@edge_twin, old @edge_twin)
 
   // It wakes no more than its own cell and that cell's readers.
   claim every index: Int {
@@ -185,20 +193,24 @@ pub fn Automaton.set(edit self, x: Int, y: Int, take cell: Cell) fails OutsideGr
 }
 
 // Replaces the edge between steps. It fails for one that a new grid would be refused for, and then
-// changes nothing. Setting it to an edge that's equal to its own does nothing.
+// changes nothing. If the edge is equal to its own, its own stays in force.
 pub fn Automaton.set_edge(edit self, take edge: Edge<Cell>) fails LayoutError {
   spec wanted = Layout { ..(old self).layout(), edge: old edge }
-  spec is_new = old edge != (old self).layout().edge
+  spec is_new =
+    old edge != (old self).layout().edge and not (old @edge_twin is some(twin) and old edge == twin)
 
   claim identical(@cells, old @cells) and @generation == old @generation
-  claim identical(@last_rule, old @last_rule)
+  claim identical(@last_rule, old @last_rule) and identical(@rule_twin, old @rule_twin)
   claim fails == (is_new and not wanted.is_valid())
 
-  // A new edge is in force, and the search for a repeat starts afresh. Any other leaves no trace.
-  claim if succeeds and is_new {
-    identical(@layout(), wanted) and identical(@repeats.history, [@cells])
-  } else {
+  // A new edge is in force, and the search for a repeat starts afresh. An equal one only becomes
+  // the twin, and one that's refused leaves no trace.
+  claim if fails {
     identical(self, old self)
+  } else if is_new {
+    identical(@layout(), wanted) and identical(@repeats.history, [@cells]) and @edge_twin is none
+  } else {
+    identical(self, Automaton { ..old self, edge_twin: old edge })
   }
 
   // It wakes no more than the cells that look outside.
@@ -206,10 +218,14 @@ pub fn Automaton.set_edge(edit self, take edge: Edge<Cell>) fails LayoutError {
     if @awake.has(index) { (old @awake).has(index) or @layout().looks_outside(index) }
   }
 
-  if edge == @layout().edge { return }
+  if (@edge_twin is some(twin) and edge == twin) or edge == @layout().edge {
+    @edge_twin = edge
+    return
+  }
 
   // This may fail or panic, so it comes before anything else is touched.
   @wiring = Wiring(Layout { ..@layout(), edge })
+  @edge_twin = none
   @wiring.wake_rim(edit @awake)
   @repeats.restart(@cells)
   proof if (old self).is_valid() and @last_rule is some(rule) {
@@ -221,7 +237,7 @@ pub fn Automaton.set_edge(edit self, take edge: Edge<Cell>) fails LayoutError {
 // current one keeps the current one, and likewise a rule that's equal to the last one.
 pub fn Automaton.step(edit self, take rule: Rule<Cell>) -> ignorable Report<Cell> {
   spec was_valid = (old self).is_valid()
-  spec is_same_rule = old @last_rule == some(:plain(old rule))
+  spec is_same_rule = (old self).is_last_rule(:plain(old rule))
   spec used = (old self).rule_used_for(:plain(old rule))
 
   // Every cell, skipped or not, ends up as the rule says from the previous generation alone.
@@ -244,7 +260,8 @@ pub fn Automaton.step(edit self, take rule: Rule<Cell>) -> ignorable Report<Cell
   claim (result.status is :frozen) == result.changes.is_empty()
   claim result.uncertain == 0
   claim identical(@layout(), (old self).layout()) and @generation == old @generation + 1
-  claim identical(@last_rule, some(used))
+  claim identical(@last_rule, some(used)) and identical(@edge_twin, old @edge_twin)
+  claim identical(@rule_twin, if is_same_rule { some(:plain(old rule)) } else { none })
 
   // Under the last step's rule, only the cells that are awake are visited. And only those that
   // change or read a change are left awake.
@@ -291,12 +308,18 @@ fn Automaton.begin_step(edit self, take rule: AnyRule<Cell>) -> (AnyRule<Cell>, 
     }
   }
 
+  is_same_rule = @has_rule(rule)
+
   // The last rule is taken out until the step is done, so that if it never is, the next step visits
   // every cell.
   awake = @awake.drain()
-  if @last_rule.take() is some(last) and last == rule { return (last, awake) }
+  if @last_rule.take() is some(last) and is_same_rule {
+    @rule_twin = rule
+    return (last, awake)
+  }
 
   // An area that was quiet under one rule needn't be under another.
+  @rule_twin = none
   @repeats.restart(@cells)
   (rule, @every_index())
 }
@@ -309,7 +332,7 @@ pub fn Automaton.step_by_chance(
   seed: i128,
 ) -> ignorable Report<Cell> fails BadWeights {
   spec was_valid = (old self).is_valid()
-  spec was_same_rule = old @last_rule == some(:chance(old rule))
+  spec was_same_rule = (old self).is_last_rule(:chance(old rule))
   spec used = (old self).rule_used_for(:chance(old rule))
 
   // It fails exactly when some cell's list is bad, skipped or not, and then leaves no trace.
@@ -342,9 +365,11 @@ pub fn Automaton.step_by_chance(
     }
   }
 
-  claim identical(@layout(), (old self).layout())
+  claim identical(@layout(), (old self).layout()) and identical(@edge_twin, old @edge_twin)
   claim if succeeds {
-    @generation == old @generation + 1 and identical(@last_rule, some(used))
+    @generation == old @generation + 1
+      and identical(@last_rule, some(used))
+      and identical(@rule_twin, if was_same_rule { some(:chance(old rule)) } else { none })
   }
 
   // Under the last step's rule, whatever the seed, only the cells that are awake are visited. And
@@ -385,7 +410,7 @@ pub fn Automaton.step_by_chance(
   // This may fail or panic, so nothing is touched until it's over, not even by `begin_step`.
   luck = Luck(seed, @generation)
   given: AnyRule<Cell> = :chance(rule)
-  is_same_rule = @last_rule is some(last) and last == given
+  is_same_rule = @has_rule(given)
   due = if is_same_rule { @awake.members() } else { @every_index() }
   in_force = if is_same_rule and @last_rule is some(last) { last } else { given }
   prove identical(in_force, used)
@@ -406,8 +431,11 @@ pub fn Automaton.step_by_chance(
     )
   }
 
-  if not is_same_rule {
+  if is_same_rule {
+    @rule_twin = given
+  } else {
     @last_rule = given
+    @rule_twin = none
     @repeats.restart(@cells)
   }
 
@@ -439,9 +467,22 @@ pub fn Automaton.step_by_chance(
   Report { changes, visited: due.size, status, uncertain: uncertain.size }
 }
 
+fn Automaton.has_rule(self, rule: AnyRule<Cell>) -> Bool {
+  @last_rule is some(last) and ((@rule_twin is some(twin) and twin == rule) or last == rule)
+}
+
+// The next two are inline, or a user's release would have to prove that a setting's own `equals`
+// can't panic.
+
+// The rule equals the last one or its twin. If it equals the twin, it equals both, unless a
+// setting's own `equals` isn't transitive, which no proof can rule out.
+inline spec fn Automaton.is_last_rule(self, rule: AnyRule<Cell>) -> Bool {
+  @last_rule == some(rule) or (@last_rule is not none and @rule_twin == some(rule))
+}
+
 // The rule that a step runs if it's given this one.
-spec fn Automaton.rule_used_for(self, rule: AnyRule<Cell>) -> AnyRule<Cell> {
-  if @last_rule is some(last) and last == rule { last } else { rule }
+inline spec fn Automaton.rule_used_for(self, rule: AnyRule<Cell>) -> AnyRule<Cell> {
+  if @last_rule is some(last) and @is_last_rule(rule) { last } else { rule }
 }
 
 fn Automaton.every_index(self) -> List<Size> { List.filled_by(@cells.size, index => index) }

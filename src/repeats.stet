@@ -40,7 +40,7 @@ pub fn RepeatFinder.write(edit self, edit cells: List<Cell>, index: Size, take c
 // Forgets the past, which says nothing about the future after an edit, a new rule or a new edge.
 pub fn RepeatFinder.restart(edit self, cells: [Cell]) {
   claim if (old self).follows(cells) { @follows(cells) }
-  claim identical(@history, [cells])
+  claim identical(@history, [cells]) and @period is none
 
   @recent.retake(cells)
   @distant.retake(cells)

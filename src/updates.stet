@@ -324,7 +324,7 @@ pub spec fn lists_uncertain<Cell: Owned + Copy + Equal>(
   cells: [Cell],
   rule: AnyRule<Cell>,
 ) -> Bool {
-  require cells.size == layout.width * layout.height
+  require cells.size == layout.width * layout.height, cells.size <= Size.max_items()
 
   is_ascending(indexes)
     and (every index in indexes { index < cells.size })

@@ -92,3 +92,38 @@ fn main() {
   Console.print("{tanks.world.cells[0].liters} {counts.world.cells} {plate.world.cells}")
 }
 END
+
+# A setting's own `equals` might panic too, and this one isn't even transitive.
+release_and_expect '[3, 3]' <<'END'
+import local/automata { Automaton, Chance, Layout, Neighborhood, Source }
+
+type Rate { thousandths: Int }
+
+Rate is Equal {
+  fn equals(self, other: Self) -> Bool { (@thousandths - other.thousandths).abs() <= 1 }
+}
+
+fn add(cell: Int, neighbors: [Int], rate: Rate) -> Int { cell + neighbors[0] * rate.thousandths }
+
+fn sure_add(cell: Int, neighbors: [Int], rate: Rate) -> List<Chance<Int>> {
+  [(add(cell, neighbors, rate), 1.0)]
+}
+
+fn wall(_x: Int, _y: Int, rate: Rate) -> Source<Int> { :value(rate.thousandths) }
+
+type Game { world: Automaton<Int> }
+  claim @world.is_valid()
+
+fn Game.tick(edit self, rate: Rate) {
+  @world.set_edge(:custom(wall(_, _, rate)))
+  @world.step(add(_, _, rate))
+  @world.step_by_chance(sure_add(_, _, rate), 1)
+}
+
+fn main() {
+  layout = Layout<Int> { width: 2, height: 1, neighborhood: Neighborhood.moore(), edge: :wrap }
+  var game = Game { world: Automaton.new(layout, 1) }
+  game.tick(Rate { thousandths: 1 })
+  Console.print("{game.world.cells}")
+}
+END

@@ -100,3 +100,24 @@ test "settings that are equal never change a cell or a report" (turns: [Turn; 12
     }
   }
 }
+
+// This isn't transitive: 0 equals 1, and 1 equals 2, but 0 doesn't equal 2.
+type Roughly { number: Int }
+
+Roughly is Equal {
+  fn equals(self, other: Self) -> Bool { (@number - other.number).abs() <= 1 }
+}
+
+fn become(_cell: Int, _neighbors: [Int], state: Roughly) -> Int { state.number }
+
+fn rough_wall(_x: Int, _y: Int, state: Roughly) -> Source<Int> { :value(state.number) }
+
+test "a setting counts as the same if it equals the one in force, or the one before it" {
+  var world = row()
+  for (number, in_force) in [(0, 0), (1, 0), (-1, 0), (-2, 0), (2, 2), (-1, -1)] {
+    world.set_edge(:custom(rough_wall(_, _, Roughly { number })))
+    world.step(become(_, _, Roughly { number }))
+    expect world.cells[0] == in_force
+    expect world.layout().edge is :custom(source_of) and source_of(-1, 0) == :value(in_force)
+  }
+}
