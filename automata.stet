@@ -10,7 +10,7 @@ import ./src/cell_sets { CellSet, is_ascending }
 import ./src/chances { Luck, has_rivals, is_sound, pick, picked_at }
 import ./src/layouts
 import ./src/neighborhoods
-import ./src/repeats { RepeatFinder, has_no_overdue_cycle, has_repeat }
+import ./src/repeats { Grid, RepeatFinder, has_no_overdue_cycle, has_repeat }
 import ./src/updates {
   AnyRule, Draw, chances_at, chance_outcome, is_first_failure, is_settled, is_near_a_change,
   is_quiet, lists_changes, lists_uncertain, outcome, sleepers_are_quiet, sleepers_ignore_the_edge,
@@ -93,7 +93,7 @@ pub spec fn Automaton.is_valid(self) -> Bool {
   @wiring.is_valid()
     and @cells.size == @wiring.layout.width * @wiring.layout.height
     and @repeats.follows(@cells)
-    and identical(@repeats.history.last(), some(@cells))
+    and identical(@repeats.history.last(), some(Grid { cells: @cells }))
     and if @last_rule is some(rule) {
       sleepers_are_quiet(@wiring.layout, @cells, @awake, rule)
         and (@rule_twin is none or (@rule_twin is :plain(_)) == (rule is :plain(_)))
@@ -127,7 +127,7 @@ pub fn Automaton.filled_by(
   }
 
   claim if succeeds {
-    result.last_rule is none and identical(result.repeats.history, [result.cells])
+    result.last_rule is none and identical(result.repeats.history, [Grid { cells: result.cells }])
   }
 
   claim if succeeds { result.rule_twin is none and result.edge_twin is none }
@@ -176,7 +176,7 @@ pub fn Automaton.set(edit self, x: Int, y: Int, take cell: Cell) fails OutsideGr
 
   // The search for a repeat starts afresh if a cell has changed, and otherwise carries on.
   claim if succeeds and old cell != (old @cells)[y * @layout().width + x] {
-    identical(@repeats.history, [@cells])
+    identical(@repeats.history, [Grid { cells: @cells }])
   } else {
     identical(self, old self)
   }
@@ -208,7 +208,9 @@ pub fn Automaton.set_edge(edit self, take edge: Edge<Cell>) fails LayoutError {
   claim if fails {
     identical(self, old self)
   } else if is_new {
-    identical(@layout(), wanted) and identical(@repeats.history, [@cells]) and @edge_twin is none
+    identical(@layout(), wanted)
+      and identical(@repeats.history, [Grid { cells: @cells }])
+      and @edge_twin is none
   } else {
     identical(self, Automaton { ..old self, edge_twin: old edge })
   }
@@ -275,10 +277,8 @@ pub fn Automaton.step(edit self, take rule: Rule<Cell>) -> ignorable Report<Cell
   // it's reported in time.
   claim if was_valid and result.status is :repeating(steps) { has_repeat(@repeats.history, steps) }
   claim if was_valid and result.status is :changing { has_no_overdue_cycle(@repeats.history) }
-  claim identical(
-    @repeats.history,
-    (if is_same_rule { old @repeats.history } else { [old @cells] }) + [@cells],
-  )
+  spec earlier = if is_same_rule { old @repeats.history } else { [Grid { cells: old @cells }] }
+  claim identical(@repeats.history, earlier + [Grid { cells: @cells }])
 
   (in_force, due) = @begin_step(:plain(rule))
 
@@ -396,8 +396,9 @@ pub fn Automaton.step_by_chance(
   }
 
   claim if succeeds {
-    earlier = if was_same_rule { old @repeats.history } else { [old @cells] }
-    identical(@repeats.history, if result.uncertain == 0 { earlier + [@cells] } else { [@cells] })
+    earlier = if was_same_rule { old @repeats.history } else { [Grid { cells: old @cells }] }
+    latest = Grid { cells: @cells }
+    identical(@repeats.history, if result.uncertain == 0 { earlier + [latest] } else { [latest] })
   }
 
   // No luck could move a grid that's called frozen, and none had a say in one that's repeating.

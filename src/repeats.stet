@@ -15,13 +15,21 @@ pub type RepeatFinder<Cell: Owned + Copy + Equal> {
   distant_lifetime: Int = 2 * short_period,
   pub readonly period: Int? = none,
   // Every grid since the last restart, with the latest one last.
-  pub readonly history: ProofOnly<List<List<Cell>>>,
+  pub readonly history: ProofOnly<List<Grid<Cell>>>,
 }
 
-pub fn RepeatFinder.new(cells: [Cell]) -> RepeatFinder<Cell> {
-  claim result.follows(cells) and identical(result.history, [cells])
+// A proof's own lists and texts have no limit on their size. Inside a record they have code's,
+// which a user's release has to know if its cells are lists or texts.
+pub data Grid<Cell> { cells: List<Cell> }
 
-  RepeatFinder { recent: Snapshot(cells), distant: Snapshot(cells), history: proof_only([cells]) }
+pub fn RepeatFinder.new(cells: [Cell]) -> RepeatFinder<Cell> {
+  claim result.follows(cells) and identical(result.history, [Grid { cells }])
+
+  RepeatFinder {
+    recent: Snapshot(cells),
+    distant: Snapshot(cells),
+    history: proof_only([Grid { cells }]),
+  }
 }
 
 // Replaces a cell of the grid. Every write has to go through here.
@@ -40,23 +48,24 @@ pub fn RepeatFinder.write(edit self, edit cells: List<Cell>, index: Size, take c
 // Forgets the past, which says nothing about the future after an edit, a new rule or a new edge.
 pub fn RepeatFinder.restart(edit self, cells: [Cell]) {
   claim if (old self).follows(cells) { @follows(cells) }
-  claim identical(@history, [cells]) and @period is none
+  claim identical(@history, [Grid { cells }]) and @period is none
 
   @recent.retake(cells)
   @distant.retake(cells)
   @distant_lifetime = 2 * short_period
   @period = none
-  @history = proof_only([cells])
+  @history = proof_only([Grid { cells }])
 }
 
 // Looks at the grid that a step has made. A period that's been found stands until a restart.
 pub fn RepeatFinder.note_step(edit self, cells: [Cell], is_frozen: Bool) {
-  spec is_as_told = not is_frozen or (old @history.last() is some(last) and are_equal(last, cells))
+  spec is_as_told =
+    not is_frozen or (old @history.last() is some(last) and are_equal(last.cells, cells))
   claim if (old self).follows(cells) and is_as_told { @follows(cells) }
-  claim identical(@history, old @history + [cells])
+  claim identical(@history, old @history + [Grid { cells }])
   claim if (old self).follows(cells) and @period is none { has_no_overdue_cycle(@history) }
 
-  @history = proof_only(@history + [cells])
+  @history = proof_only(@history + [Grid { cells }])
   @recent.age += 1
   @distant.age += 1
 
@@ -163,16 +172,16 @@ fn Snapshot.is_block_equal(self, cells: [Cell], at: Size) -> Bool {
 // The claims here and in automata.stet are written in terms of these definitions.
 
 // Two whole grids that are this many steps apart are equal, and none between them equals the first.
-pub spec fn has_repeat<Cell: Owned + Copy + Equal>(history: [List<Cell>], steps: Int) -> Bool {
+pub spec fn has_repeat<Cell: Owned + Copy + Equal>(history: [Grid<Cell>], steps: Int) -> Bool {
   steps > 0 and any later in steps..history.size {
-    are_equal(history[later - steps], history[later])
+    are_equal(history[later - steps].cells, history[later].cells)
       and is_unmatched(history, later - steps, later)
   }
 }
 
 // No cycle has gone on for so long that the README says it's been reported. The numbers are the
 // README's, and deliberately not `short_period`.
-pub spec fn has_no_overdue_cycle<Cell: Owned + Copy + Equal>(history: [List<Cell>]) -> Bool {
+pub spec fn has_no_overdue_cycle<Cell: Owned + Copy + Equal>(history: [Grid<Cell>]) -> Bool {
   every start: Size {
     every period: Size {
       first_repeat = start + period
@@ -184,24 +193,24 @@ pub spec fn has_no_overdue_cycle<Cell: Owned + Copy + Equal>(history: [List<Cell
 
 // From `start` on, each grid has come back after `period` steps, as far as the history goes.
 spec fn cycles<Cell: Owned + Copy + Equal>(
-  history: [List<Cell>],
+  history: [Grid<Cell>],
   start: Size,
   period: Size,
 ) -> Bool {
   period > 0 and every later in start + period..history.size {
-    are_equal(history[later - period], history[later])
+    are_equal(history[later - period].cells, history[later].cells)
   }
 }
 
 // The grid at `first` doesn't come back before `end`.
 spec fn is_unmatched<Cell: Owned + Copy + Equal>(
-  history: [List<Cell>],
+  history: [Grid<Cell>],
   first: Int,
   end: Int,
 ) -> Bool {
   require 0 <= first < end <= history.size
 
-  every later in first + 1..end { not are_equal(history[first], history[later]) }
+  every later in first + 1..end { not are_equal(history[first].cells, history[later].cells) }
 }
 
 spec fn are_equal<Cell: Owned + Copy + Equal>(earlier: [Cell], later: [Cell]) -> Bool {
@@ -236,7 +245,7 @@ spec fn RepeatFinder.fits_history(self) -> Bool {
 // No cycle of up to `lifetime` steps had begun by the grid at `taken`. That's what a snapshot has
 // shown, once it's been given up without a match.
 spec fn rules_out<Cell: Owned + Copy + Equal>(
-  history: [List<Cell>],
+  history: [Grid<Cell>],
   taken: Int,
   lifetime: Int,
 ) -> Bool {
@@ -262,6 +271,6 @@ spec fn Snapshot.differences(self, cells: [Cell]) -> [Bool] {
   range_list(0, cells.size).map(index => @written.covers(index) and @cells[index] != cells[index])
 }
 
-spec fn Snapshot.is_from(self, history: [List<Cell>]) -> Bool {
-  0 <= @age < history.size and identical(@cells, history[history.size - 1 - @age])
+spec fn Snapshot.is_from(self, history: [Grid<Cell>]) -> Bool {
+  0 <= @age < history.size and identical(@cells, history[history.size - 1 - @age].cells)
 }
