@@ -464,6 +464,9 @@ pub fn Automaton.step_by_chance(
     @repeats.restart(@cells)
   }
 
+  // Without this, a user's release can search for a minute.
+  prove if was_valid { sleepers_are_quiet(@wiring.layout, @cells, @awake, used) }
+
   status = status_of(is_frozen, @repeats.period)
   Report { changes, visited: due.size, status, uncertain: uncertain.size }
 }
