@@ -3,9 +3,6 @@
 # cell and rule, is left with no claim to prove but its own.
 set -eu
 
-# slow/importers.sh passes other rules of chance in place of the last one.
-last_gamble=${1:-'gamble(7, vote)'}
-
 package=$PWD
 folder=$(mktemp -d)
 trap 'rm -rf "$folder"' EXIT
@@ -14,7 +11,7 @@ stet new "$folder/user" tool empty > /dev/null
 cd "$folder/user"
 stet add "$package" local/automata
 
-sed "s/LAST_GAMBLE/$last_gamble/" > src/main.stet <<'END'
+cat > src/main.stet <<'END'
 import local/automata { Automaton, Chance, ChanceRule, Layout, Neighborhood, Rule, Source }
 
 type Tank { liters: Int, label: Text = "", weight: F64 = 0.0 }
@@ -83,13 +80,15 @@ fn main() {
     + play(Set.of([1]), drift)
     + gamble(true, vote)
     + gamble(0.5, vote)
-    + LAST_GAMBLE
+    + gamble(7, vote)
+    + gamble(Tank { liters: 8 }, leak(_, _, 2))
+    + gamble("a".lower_ascii(), vote)
   Console.print("{turns}")
 }
 END
 
 stet release -o out/program < /dev/null
-test "$(out/program < /dev/null)" = 7
+test "$(out/program < /dev/null)" = 9
 
 # This has a line for each claim that the release needed, which begins with the claim's file.
 stet prove -v < /dev/null > "$folder/proved" 2>&1
