@@ -165,6 +165,21 @@ Where every cell is uncertain, as under lightning, nothing is skipped, however s
 
 An automaton holds three copies of the grid and about 1 more byte a cell. Each cell that's seen through the edge takes about 100 bytes more, and an index for each look at it beyond the first few. That adds up at a large radius: wrapping 256 × 256 takes about 20 MB at radius 13, and 1.2 GB at 50. `set_edge` holds that for both edges until it returns. A step also needs an index for each cell that it visits, another for each that's uncertain, and a `Change` for each that it changes. Neighbors are copied for the rule, so wrap a large cell in `Frozen`. A side can be from 1 to 2^31 - 1 cells, but a grid or a radius that's far too large for memory panics at once, as a list of that size would.
 
+## Releasing
+
+A program can be released with claims of its own, such as that its automaton `is_valid()`, under a rule of either kind that might panic. But once a claim reaches one of the package's calls, Stet proves that call's claims again for your cells and rules. That's so however small the claim is, and for a plain rule as much as for a rule of chance. These times were measured by hand, on four cores:
+
+| The program claims | Its first release takes about |
+|-|-|
+| Nothing | 2 s |
+| Only things that are apart from the automaton | 5 s |
+| Anything of a function that takes a step, even just that it adds 1 to the generation | 10 s |
+| That the automaton stays valid through every call, with both kinds of rule | 15 to 30 s |
+
+Each further cell type adds to that. Later releases reuse the proofs that an edit didn't affect.
+
+There's one limit. If your cell type has its own `equals`, write it so that it can't panic: compare its fields or their `bits()`, and don't subtract or index. Otherwise such a claim can take minutes to release, and one that needs `is_valid()` is refused, with the line of `equals` that might panic.
+
 ## What's proved, and what's tested
 
 The next four lists are proved for grids of Ints, under any rule, plain or of chance, and any edge. For Bools, floats and the forests' cells, only the calls and rules that the demo, test/large.stet and proved.stet use are proved. For floats, that's `filled_by`, `set_edge` and a step of diffusion, but not `set` or a step by chance. Everything else runs the same code, but is only tested.

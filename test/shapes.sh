@@ -33,17 +33,25 @@ fn play<Cell: Owned + Copy + Equal>(cell: Cell) -> Automaton<Cell> {
 
 type Tree = leaf | branch(List<Tree>)
 
+type Exactly { number: F64 }
+
+// The README asks for an `equals` that can't panic, as this one can't.
+Exactly is Equal {
+  fn equals(self, other: Self) -> Bool { @number.bits() == other.number.bits() }
+}
+
 fn main() {
   steps = play<List<Int>>([1]).generation
     + play<(Text?, Int)>(("a", 1)).generation
     + play(Frozen.of(Map.of_pairs([(1, 2)]))).generation
     + play(Tree.leaf).generation
+    + play(Exactly { number: 0.0 }).generation
   Console.print("{steps}")
 }
 END
 
 stet release -o out/program < /dev/null
-test "$(out/program < /dev/null)" = 8
+test "$(out/program < /dev/null)" = 10
 
 # A release is slow if a proof needs its longer search, so this has to pass without that.
 cat > src/main.stet <<'END'
