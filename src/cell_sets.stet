@@ -52,6 +52,7 @@ pub fn CellSet.members(self) -> List<Size> {
   var members = List<Size>(), in_order = copy @used_words
   in_order.sort_by_int(at => at)
   for done, at in in_order {
+    // The words are taken in order, so their members come in order too.
     invariant is_ascending(members)
     invariant every index in members { is_set(@words, index) and in_order[..done].has(index / 64) }
     invariant every index: Size {

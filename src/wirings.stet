@@ -103,6 +103,7 @@ fn find_edge_readers<Cell: Owned + Copy>(
         }
       }
 
+      // The lists have no cell that doesn't belong, and every look so far that does.
       invariant lists_only_readers(readers, layout)
       invariant every done in layout.neighborhood.offsets[..at] {
         is_listed(readers, layout, reader, done)
