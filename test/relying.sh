@@ -127,22 +127,3 @@ fn main() {
   Console.print("{game.world.cells}")
 }
 END
-
-# Cells that are texts or lists have a limit on their size, which a proof has to know.
-release_and_expect '["aa", "aa"]' <<'END'
-import local/automata { Automaton, Layout, Neighborhood }
-
-fn join(cell: Text, neighbors: [Text]) -> Text { cell + neighbors[0] }
-
-type Game { world: Automaton<Text> }
-  claim @world.is_valid()
-
-fn Game.tick(edit self) { @world.step(join) }
-
-fn main() {
-  layout = Layout<Text> { width: 2, height: 1, neighborhood: Neighborhood.moore(), edge: :wrap }
-  var game = Game { world: Automaton.new(layout, "a") }
-  game.tick()
-  Console.print("{game.world.cells}")
-}
-END

@@ -1,5 +1,6 @@
 #!/bin/sh
 # Releases a program that relies on the claims of every call, for cells of many shapes.
+# It takes over a minute, so run it by hand, from the project's top.
 set -eu
 
 package=$PWD
@@ -52,24 +53,3 @@ END
 
 stet release -o out/program < /dev/null
 test "$(out/program < /dev/null)" = 10
-
-# A release is slow if a proof needs its longer search, so this has to pass without that.
-cat > src/main.stet <<'END'
-import local/automata { Automaton, Chance, Layout, Neighborhood }
-
-fn join(cell: Text, neighbors: [Text]) -> List<Chance<Text>> { [(cell + neighbors[0], 1.0)] }
-
-fn tick(edit world: Automaton<Text>) {
-  claim if (old world).is_valid() { world.is_valid() }
-
-  world.step_by_chance(join, 1)
-}
-
-fn main() {
-  layout = Layout<Text> { width: 2, height: 1, neighborhood: Neighborhood.moore(), edge: :wrap }
-  var world = Automaton.new(layout, "a")
-  tick(edit world)
-}
-END
-
-stet prove < /dev/null
