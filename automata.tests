@@ -1,15 +1,13 @@
 // What a rule's panic leaves behind.
 import sim
 import tasks
-import ./tests/helpers { drawn, life, picture }
+import ./tests/helpers { drawn, keep, life, picture }
 
 fn turned_blinker() -> Automaton<Bool> {
   var world = drawn([".....", ".....", ".###.", ".....", "....."], :fixed(false))
   world.step(life)
   world
 }
-
-fn keep(is_alive: Bool, _neighbors: [Bool]) -> Bool { is_alive }
 
 // Stet doesn't let a test look at a value that a panic interrupted. But the rule runs just after
 // `begin_step`, and before anything else is written, so stopping there leaves the same automaton.

@@ -33,7 +33,7 @@ fn life(is_alive: Bool, neighbors: [Bool]) -> Bool {
   living == 3 or (is_alive and living == 2)
 }
 
-fn torus(side: Side) -> Layout<Bool> {
+fn life_layout(side: Side) -> Layout<Bool> {
   Layout { width: side, height: side, neighborhood: Neighborhood.moore(), edge: :wrap }
 }
 
@@ -56,7 +56,7 @@ fn plain_life(cells: [Bool], side: Side) -> List<Bool> {
 
 fn check_soup() {
   var rng = random.new(1)
-  var world = Automaton.filled_by(torus(1000), (_, _) => rng.below(3) == 0)
+  var world = Automaton.filled_by(life_layout(1000), (_, _) => rng.below(3) == 0)
   var plain = copy world.cells
   time = timed("1000 x 1000 soup, 30 steps", () => {
     for _ in 0..30 { world.step(life) }
@@ -111,7 +111,7 @@ fn check_diffusion() {
 
 fn check_quiet_grid() {
   glider = [(1, 0), (2, 1), (0, 2), (1, 2), (2, 2)]
-  var world = Automaton.filled_by(torus(4096), (x, y) => glider.has((x, y)))
+  var world = Automaton.filled_by(life_layout(4096), (x, y) => glider.has((x, y)))
   full_step = timed("4096 x 4096 with a glider, the first step", () => { world.step(life) })
   quiet_steps = timed("50,000 more steps", () => {
     for _ in 0..50_000 { world.step(life) }
@@ -162,7 +162,7 @@ fn step_with(edit world: Automaton<Bool>, holder: Holder, table: Table) -> ignor
 }
 
 fn check_table(holder: Holder) {
-  var world = Automaton.filled_by(torus(40), (x, y) => y == 20 and 19 <= x <= 21)
+  var world = Automaton.filled_by(life_layout(40), (x, y) => y == 20 and 19 <= x <= 21)
   (first, again) = (load_table(last: 0), load_table(last: 0))
   for _ in 0..40 { step_with(edit world, holder, first) }
 

@@ -66,17 +66,17 @@ fn weighted(cell: Int, neighbors: [Int], states: Int) -> Int {
   total % states
 }
 
-fn drift(cell: Int, neighbors: [Int]) -> Int { neighbors.first() else cell }
+fn copy_neighbor_if_any(cell: Int, neighbors: [Int]) -> Int { neighbors.first() else cell }
 
-fn spread(cell: Int, neighbors: [Int]) -> Int { max(cell, neighbors.max() else 0) }
+fn copy_highest(cell: Int, neighbors: [Int]) -> Int { max(cell, neighbors.max() else 0) }
 
 // This one changes a cell whose neighbors are all quiet.
 fn fade(cell: Int, _neighbors: [Int]) -> Int { max(cell - 1, 0) }
 
 fn plain_rule(edit rng: random.Rng) -> Rule<Int> {
   match rng.below(5) {
-    0 => drift
-    1 => spread
+    0 => copy_neighbor_if_any
+    1 => copy_highest
     2 => fade
     else => weighted(_, _, 2 + rng.below(3))
   }
@@ -87,17 +87,24 @@ fn vote(_cell: Int, neighbors: [Int]) -> List<Chance<Int>> { neighbors.map(state
 
 // Its uncertain cells mostly stay as they are.
 fn creep(cell: Int, neighbors: [Int], odds: F64) -> List<Chance<Int>> {
-  [(-1, 0.0), (cell, 1.0 - odds), (spread(cell, neighbors), odds)]
+  [(-1, 0.0), (cell, 1.0 - odds), (copy_highest(cell, neighbors), odds)]
 }
 
 // Chance dies out, and leaves zeros and ones that go around a cycle.
-fn settle(cell: Int, neighbors: [Int]) -> List<Chance<Int>> {
-  if cell > 1 { [(cell - 1, 1), (cell, 2)] } else { certain(drift(cell, neighbors) % 2) }
+fn calm_down(cell: Int, neighbors: [Int]) -> List<Chance<Int>> {
+  if cell > 1 {
+    [(cell - 1, 1), (cell, 2)]
+  } else {
+    certain(copy_neighbor_if_any(cell, neighbors) % 2)
+  }
 }
 
 // Chance comes and goes, and a step may fail after others under the same rule have succeeded.
 fn flicker(cell: Int, neighbors: [Int]) -> List<Chance<Int>> {
-  if cell == 2 { return [(0, 1), (2, 1), (3, F64(2 - drift(0, neighbors)))] }
+  if cell == 2 {
+    return [(0, 1), (2, 1), (3, F64(2 - copy_neighbor_if_any(0, neighbors)))]
+  }
+
   certain(if cell == 0 { 0 } else { cell % 3 + 1 })
 }
 
@@ -111,7 +118,7 @@ fn random_rule(edit rng: random.Rng, mix: Mix) -> AnyRule {
   match rng.below(5) {
     0 => :chance(vote)
     1 => :chance(creep(_, _, [0.1, 0.5, 1.0][rng.below(3)]))
-    2 => :chance(settle)
+    2 => :chance(calm_down)
     3 => :chance(flicker)
     else => :plain(plain_rule(edit rng))
   }

@@ -1,17 +1,6 @@
 // Steps under rules of chance.
-import automata {
-  Automaton, BadWeights, Chance, Layout, Neighborhood, Report, Side, certain, choose,
-}
-import ./helpers { drawn, life }
-
-fn torus<Cell: Owned + Copy>(side: Side) -> Layout<Cell> {
-  Layout { width: side, height: side, neighborhood: Neighborhood.von_neumann(), edge: :wrap }
-}
-
-// A grid whose cells have no neighbors.
-fn loners<Cell: Owned + Copy>(width: Side, height: Side) -> Layout<Cell> {
-  Layout { width, height, neighborhood: Neighborhood.moore(0), edge: :wrap }
-}
+import automata { Automaton, BadWeights, Chance, Neighborhood, Report, certain, choose }
+import ./helpers { drawn, keep, life, loners, torus, toss }
 
 fn sure_life(is_alive: Bool, neighbors: [Bool]) -> List<Chance<Bool>> {
   next = life(is_alive, neighbors)
@@ -42,7 +31,7 @@ fn smolder(land: Land, neighbors: [Land]) -> List<Chance<Land>> {
 }
 
 test "waiting isn't freezing" {
-  var world = Automaton<Land>.new(torus(1000), :tree)
+  var world = Automaton<Land>.new(torus(1000, Neighborhood.von_neumann()), :tree)
   world.set(500, 500, :ember)
   for step in 0..=100 {
     visited = if step == 0 { 1_000_000 } else { 4 }
@@ -53,8 +42,6 @@ test "waiting isn't freezing" {
   world.set(500, 500, :ash)
   expect world.step_by_chance(smolder, 1) == Report { changes: [], visited: 5, status: :frozen }
 }
-
-fn toss(_is_heads: Bool, _neighbors: [Bool]) -> List<Chance<Bool>> { [(true, 1), (false, 1)] }
 
 test "a coin doesn't repeat" {
   var world = Automaton(loners<Bool>(1, 1), true)
@@ -97,7 +84,7 @@ fn follow(_color: Color, neighbors: [Color]) -> List<Chance<Color>> {
 
 test "equal states are one" {
   seed = each(0..50)
-  var world = Automaton<Color>.new(torus(9), :red), dotted = copy world
+  var world = Automaton<Color>.new(torus(9, Neighborhood.von_neumann()), :red), dotted = copy world
   expect world.step_by_chance(follow, seed) == Report { changes: [], visited: 81, status: :frozen }
   expect world.step_by_chance(follow, seed + 1).visited == 0
 
@@ -132,7 +119,7 @@ test "the odds are fair, and neighboring cells, generations and seeds have unrel
 }
 
 test "luck belongs to the place" {
-  var small = Automaton<Letter>.new(torus(10), :a)
+  var small = Automaton<Letter>.new(torus(10, Neighborhood.von_neumann()), :a)
   var large = Automaton<Letter>.new(loners(50, 30), :c)
   for generation in 0..20 {
     small.set(generation % 10, 3, :b)
@@ -145,8 +132,6 @@ test "luck belongs to the place" {
     }
   }
 }
-
-fn keep(cell: Int, _neighbors: [Int]) -> Int { cell }
 
 fn keep_for_certain(cell: Int, _neighbors: [Int]) -> List<Chance<Int>> { certain(cell) }
 

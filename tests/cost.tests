@@ -2,15 +2,14 @@
 // count all the work that's done, in the test runner's own steps, which no machine's speed affects.
 import automata { Automaton, Edge, Layout, Neighborhood, Offset, Rule, Side, Chance, certain }
 import sim
-import ./helpers { life, work_of }
+import ./helpers { keep, life, refuse, torus, work_of }
 
 const blinker = [(3, 4), (4, 4), (5, 4)]
 const glider = [(4, 3), (5, 4), (3, 5), (4, 5), (5, 5)]
 
 // Returns a torus that's past its first step, which has to visit every cell.
 fn started(side: Side, living: [(Int, Int)]) -> Automaton<Bool> {
-  neighborhood = Neighborhood.moore()
-  layout = Layout<Bool> { width: side, height: side, neighborhood, edge: :wrap }
+  layout = torus<Bool>(side, Neighborhood.moore())
   var world = Automaton.filled_by(layout, (x, y) => living.has((x, y)))
   world.step(life)
   world
@@ -50,8 +49,6 @@ test "a grid that was busy and has died out takes no more work than one that nev
   expect work_of_steps(edit dead, 200) == work_of_steps(edit empty, 200)
 }
 
-fn keep(is_alive: Bool, _neighbors: [Bool]) -> Bool { is_alive }
-
 // As when a player builds a wall, one block for each frame.
 fn work_of_building(side: Side) -> Int {
   var world = started(side, [])
@@ -88,8 +85,6 @@ test "no step of a frozen grid pays for the fire that once crossed it" {
 fn linger(is_alive: Bool, _neighbors: [Bool]) -> List<Chance<Bool>> {
   if is_alive { [(true, 1e15), (false, 1)] } else { certain(false) }
 }
-
-fn refuse(_is_alive: Bool, _neighbors: [Bool]) -> List<Chance<Bool>> { [] }
 
 // Chance dies out halfway through. Neither a new seed nor a failed step may wake the quiet area.
 fn work_of_lingering(side: Side) -> Int {

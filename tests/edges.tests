@@ -2,26 +2,15 @@
 import automata {
   Automaton, Chance, Edge, Layout, LayoutError, Neighborhood, Offset, Report, Side, Source, certain,
 }
-
-fn left_only() -> Neighborhood {
-  Neighborhood { tiling: :square, offsets: [Offset { dx: -1, dy: 0 }] }
-}
-
-// It holds 1 2 3 4, and each cell's only neighbor is the one to its left.
-fn row() -> Automaton<Int> {
-  layout = Layout<Int> { width: 4, height: 1, neighborhood: left_only(), edge: :wrap }
-  Automaton.filled_by(layout, (x, _) => x + 1)
-}
-
-fn drift(_cell: Int, neighbors: [Int]) -> Int { neighbors[0] }
+import ./helpers { copy_neighbor, left_only, row_of, torus, toss }
 
 fn stepped(edit world: Automaton<Int>) -> List<Int> {
-  world.step(drift)
+  world.step(copy_neighbor)
   world.cells
 }
 
 test "an edge can be replaced before the first step" {
-  var world = row()
+  var world = row_of([1, 2, 3, 4])
   world.set_edge(:fixed(9))
   expect world.cells == [1, 2, 3, 4] and world.generation == 0
   expect world.layout()
@@ -30,22 +19,25 @@ test "an edge can be replaced before the first step" {
 }
 
 test "one edge can follow another" {
-  var world = row()
+  var world = row_of([1, 2, 3, 4])
   expect stepped(edit world) == [4, 1, 2, 3]
   world.set_edge(:fixed(9))
   expect stepped(edit world) == [9, 4, 1, 2]
   world.set_edge(:mirror)
   expect stepped(edit world) == [4, 9, 4, 1]
   world.set_edge(:nearest)
-  expect world.step(drift).changes.size == 3
+  expect world.step(copy_neighbor).changes.size == 3
   expect world.cells == [4, 4, 9, 4] and world.generation == 4
 }
 
 test "the last edge that was accepted counts, and an earlier copy keeps its own" {
-  var world = row(), branch = copy world
+  var world = row_of([1, 2, 3, 4]), branch = copy world
   world.set_edge(:fixed(9))
   world.set_edge(:fixed(7))
-  if each(false, true) { expect world.set_edge(:custom(leads_to(_, _, 4))) fails _ }
+  if each(false, true) {
+    expect world.set_edge(:custom(leads_to_column(_, _, 4))) fails _
+  }
+
   expect stepped(edit world) == [7, 1, 2, 3] and stepped(edit branch) == [4, 1, 2, 3]
 }
 
@@ -62,11 +54,11 @@ test "a wall can warm up" {
   expect plate.cells == [8.0, 4.0, 8.0]
 }
 
-fn leads_to(_x: Int, _y: Int, column: Int) -> Source<Int> { :cell(column, 0) }
+fn leads_to_column(_x: Int, _y: Int, column: Int) -> Source<Int> { :cell(column, 0) }
 
 test "a custom edge that leads nowhere is refused as it is for a new grid" {
-  var world = row()
-  edge: Edge<Int> = :custom(leads_to(_, _, 4))
+  var world = row_of([1, 2, 3, 4])
+  edge: Edge<Int> = :custom(leads_to_column(_, _, 4))
   expect Automaton(Layout { ..world.layout(), edge }, 0) fails :edge_leads_outside(-1, 0)
   expect world.set_edge(edge) fails :edge_leads_outside(-1, 0)
   expect world.layout().edge is :wrap and stepped(edit world) == [4, 1, 2, 3]
@@ -85,14 +77,9 @@ test "hexagons can only begin to wrap at an even height" {
   expect odd.layout().edge is :mirror and even.layout().edge is :wrap
 }
 
-type Coin = heads | tails
-
-fn toss(_coin: Coin, _neighbors: [Coin]) -> List<Chance<Coin>> { [(:heads, 1), (:tails, 1)] }
-
 test "luck goes on through new edges" {
-  neighborhood = Neighborhood.von_neumann()
-  layout = Layout<Coin> { width: 10, height: 10, neighborhood, edge: :wrap }
-  var steady = Automaton(layout, :heads), switched = Automaton(layout, :heads)
+  layout = torus<Bool>(10, Neighborhood.von_neumann())
+  var steady = Automaton(layout, true), switched = Automaton(layout, true)
   for generation in 1..=20 {
     steady.step_by_chance(toss, 3)
     switched.step_by_chance(toss, 3)
@@ -102,15 +89,17 @@ test "luck goes on through new edges" {
   }
 }
 
-fn sure_drift(cell: Int, neighbors: [Int]) -> List<Chance<Int>> { certain(drift(cell, neighbors)) }
+fn sure_copy_neighbor(cell: Int, neighbors: [Int]) -> List<Chance<Int>> {
+  certain(copy_neighbor(cell, neighbors))
+}
 
 fn step_either_way(edit world: Automaton<Int>, is_plain: Bool) -> Report<Int> {
-  if is_plain { world.step(drift) } else { world.step_by_chance(sure_drift, 1) }
+  if is_plain { world.step(copy_neighbor) } else { world.step_by_chance(sure_copy_neighbor, 1) }
 }
 
 test "a new edge thaws a frozen grid, from just the cells that look outside" {
   is_plain = each(true, false)
-  var world = row()
+  var world = row_of([1, 2, 3, 4])
   world.set_edge(:nearest)
   while step_either_way(edit world, is_plain).status is not :frozen {}
   world.set_edge(:fixed(9))
@@ -119,51 +108,51 @@ test "a new edge thaws a frozen grid, from just the cells that look outside" {
 }
 
 test "a cell wakes those that see it through the new edge, and not through the old one" {
-  var world = row()
-  world.set_edge(:custom(leads_to(_, _, 2)))
-  while world.step(drift).status is not :repeating(_) {}
+  var world = row_of([1, 2, 3, 4])
+  world.set_edge(:custom(leads_to_column(_, _, 2)))
+  while world.step(copy_neighbor).status is not :repeating(_) {}
   world.set_edge(:nearest)
-  while world.step(drift).status is not :frozen {}
+  while world.step(copy_neighbor).status is not :frozen {}
   world.set_edge(:wrap)
-  expect world.step(drift).status == :frozen
+  expect world.step(copy_neighbor).status == :frozen
 
   var branch = copy world
   world.set(3, 0, 9)
-  expect world.step(drift).visited == 2 and world.cells[0] == 9
+  expect world.step(copy_neighbor).visited == 2 and world.cells[0] == 9
   branch.set(2, 0, 9)
-  expect branch.step(drift).visited == 2 and branch.cells[3] == 9
+  expect branch.step(copy_neighbor).visited == 2 and branch.cells[3] == 9
 }
 
 test "a grid that new edges bring back isn't repeating" {
-  var world = row()
+  var world = row_of([1, 2, 3, 4])
   for wall in [4, 3, 2, 1, 4, 3, 2, 1] {
     world.set_edge(:fixed(wall))
-    expect world.step(drift).status == :changing
+    expect world.step(copy_neighbor).status == :changing
   }
 
   expect world.cells == [1, 2, 3, 4]
 }
 
 test "a new edge ends a repeat that was reported, even if it's taken back before the step" {
-  var world = row()
-  while world.step(drift).status is not :repeating(4) {}
+  var world = row_of([1, 2, 3, 4])
+  while world.step(copy_neighbor).status is not :repeating(4) {}
   world.set_edge(:fixed(9))
   if each(false, true) { world.set_edge(:wrap) }
-  expect world.step(drift).status == :changing
+  expect world.step(copy_neighbor).status == :changing
 }
 
 test "an edge that's equal to the last, or is refused, doesn't put off the report" {
-  edge: Edge<Int> = each(:wrap, :fixed(9), :custom(leads_to(_, _, 2)))
-  var world = row()
+  edge: Edge<Int> = each(:wrap, :fixed(9), :custom(leads_to_column(_, _, 2)))
+  var world = row_of([1, 2, 3, 4])
   world.set_edge(edge)
   var undisturbed = copy world
   for _ in 0..40 {
     world.set_edge(edge)
-    expect world.set_edge(:custom(leads_to(_, _, 4))) fails _
-    expect world.step(drift) == undisturbed.step(drift)
+    expect world.set_edge(:custom(leads_to_column(_, _, 4))) fails _
+    expect world.step(copy_neighbor) == undisturbed.step(copy_neighbor)
   }
 
-  expect world.step(drift).status is not :changing
+  expect world.step(copy_neighbor).status is not :changing
 }
 
 fn flip<Cell: Owned + Copy + Equal>(cell: Cell, _neighbors: [Cell], off: Cell, on: Cell) -> Cell {

@@ -1,9 +1,38 @@
-import automata { Automaton, Edge, Layout, Neighborhood }
+// The rules and grids that several files of tests share.
+import automata { Automaton, Chance, Edge, Layout, Neighborhood, Offset, Side }
 import runtime
 
 pub fn life(is_alive: Bool, neighbors: [Bool]) -> Bool {
   living = neighbors.count(neighbor => neighbor)
   living == 3 or (is_alive and living == 2)
+}
+
+pub fn keep<Cell: Owned + Copy>(cell: Cell, _neighbors: [Cell]) -> Cell { cell }
+
+pub fn copy_neighbor<Cell: Owned + Copy>(_cell: Cell, neighbors: [Cell]) -> Cell { neighbors[0] }
+
+pub fn toss(_is_heads: Bool, _neighbors: [Bool]) -> List<Chance<Bool>> { [(true, 1), (false, 1)] }
+
+// Its list is empty, so a step under it fails.
+pub fn refuse<Cell: Owned>(_cell: Cell, _neighbors: [Cell]) -> List<Chance<Cell>> { [] }
+
+pub fn torus<Cell: Owned + Copy>(side: Side, take neighborhood: Neighborhood) -> Layout<Cell> {
+  Layout { width: side, height: side, neighborhood, edge: :wrap }
+}
+
+// A layout whose cells have no neighbors.
+pub fn loners<Cell: Owned + Copy>(width: Side, height: Side) -> Layout<Cell> {
+  Layout { width, height, neighborhood: Neighborhood.moore(0), edge: :wrap }
+}
+
+pub fn left_only() -> Neighborhood {
+  Neighborhood { tiling: :square, offsets: [Offset { dx: -1, dy: 0 }] }
+}
+
+// Returns a row that wraps, in which each cell's only neighbor is the one to its left.
+pub fn row_of(cells: [Int]) -> Automaton<Int> {
+  layout = Layout<Int> { width: cells.size, height: 1, neighborhood: left_only(), edge: :wrap }
+  Automaton.filled_by(layout, (x, _) => cells[x])
 }
 
 // Returns a square grid with Life's neighborhood, in which each # is a living cell.

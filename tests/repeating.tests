@@ -1,5 +1,5 @@
 import automata { Automaton, Layout, Neighborhood, Rule, Status }
-import ./helpers { drawn, life }
+import ./helpers { drawn, keep, life, loners }
 
 // Steps until something is reported, and returns that with the generation that it came in.
 fn settle<Cell: Owned + Copy + Equal>(
@@ -41,9 +41,7 @@ test "a grid that an edit puts back isn't repeating" {
 
 fn add(cell: Int, _neighbors: [Int], amount: Int) -> Int { cell + amount }
 
-fn counter() -> Automaton<Int> {
-  Automaton(Layout { width: 1, height: 1, neighborhood: Neighborhood.moore(0), edge: :wrap }, 0)
-}
+fn counter() -> Automaton<Int> { Automaton(loners<Int>(1, 1), 0) }
 
 test "a grid that another rule puts back isn't repeating" {
   var world = counter()
@@ -101,8 +99,6 @@ test "an edit that changes nothing, or is refused, doesn't put off the report" {
   expect world.step(life).status == :repeating(2)
 }
 
-fn keep(cell: F64, _neighbors: [F64]) -> F64 { cell }
-
 test "a grid with a NaN never equals an earlier one, and can once the NaN is gone" {
   layout = Layout<F64> { width: 2, height: 1, neighborhood: Neighborhood.moore(), edge: :wrap }
   var world = Automaton(layout, 0.0 / 0.0)
@@ -126,8 +122,7 @@ fn negate_numbers(cell: Bits, _neighbors: [Bits], no_data: Bits) -> Bits {
 
 test "with an `equals` of its own, a NaN can be a quiet cell or a setting, and a zero can turn" {
   no_data = Bits { value: 0.0 / 0.0 }
-  layout = Layout<Bits> { width: 3, height: 1, neighborhood: Neighborhood.moore(0), edge: :wrap }
-  var world = Automaton(layout, no_data)
+  var world = Automaton(loners<Bits>(3, 1), no_data)
   expect settle(edit world, negate_numbers(_, _, no_data)) == (:frozen, 1)
   world.set(0, 0, Bits { value: 0.0 })
   expect settle(edit world, negate_numbers(_, _, no_data)) == (:repeating(2), 3)

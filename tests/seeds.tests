@@ -1,19 +1,14 @@
 // Different seeds have unrelated luck, and those from 0 to 2^64 - 1 replay as they always have.
-import automata { Automaton, Chance, Layout, Neighborhood, Side, certain, choose }
+import automata { Automaton, Chance, Neighborhood, Side, certain, choose }
 import random
+import ./helpers { loners, torus, toss }
 
 // Multiplying by this is the usual way to spread seeds out. It's also the generator's own stride.
 const golden_ratio: u64 = 0x9E3779B97F4A7C15
 
-fn torus<Cell: Owned + Copy>(side: Side, radius: automata.Radius) -> Layout<Cell> {
-  Layout { width: side, height: side, neighborhood: Neighborhood.moore(radius), edge: :wrap }
-}
-
-fn toss(_is_heads: Bool, _neighbors: [Bool]) -> List<Chance<Bool>> { [(true, 1), (false, 1)] }
-
 // Returns each grid of coins that a run gives, one after another.
 fn coin_run(seed: i128, side: Side = 10, steps: Int = 20) -> List<Bool> {
-  var world = Automaton(torus<Bool>(side, radius: 0), false), coins = List<Bool>()
+  var world = Automaton(loners<Bool>(side, side), false), coins = List<Bool>()
   for _ in 0..steps {
     world.step_by_chance(toss, seed)
     coins.extend(world.cells)
@@ -127,7 +122,7 @@ fn burn(land: Land, neighbors: [Land], odds: F64) -> List<Chance<Land>> {
 
 // Returns how many trees burn in the README's forest, and in how many steps.
 fn forest_fire(seed: i128) -> (Int, Int) {
-  var forest = Automaton(torus<Land>(64, radius: 1), :tree)
+  var forest = Automaton(torus<Land>(64, Neighborhood.moore()), :tree)
   forest.set(32, 32, :fire)
   while forest.step_by_chance(burn(_, _, 0.3), seed).status is :changing {}
   (forest.cells.count(land => land is :ash), forest.generation)

@@ -1,6 +1,6 @@
 // Settings that are equal to those in force, but aren't the very same.
-import automata { Automaton, Chance, Layout, Neighborhood, Offset, Report, Source, certain }
-import ./helpers { work_of }
+import automata { Automaton, Chance, Report, Source, certain }
+import ./helpers { refuse, row_of, work_of }
 
 // The test runner counts work for a list of Ints even when it's compared with itself, so this holds
 // pairs.
@@ -18,36 +18,29 @@ fn Settings.new(shift: Int, zero: F64) -> Settings {
 
 fn shift_of(table: Table, zero: F64) -> Int { table[table_size - 1].0 + Int(1.0 / zero < 0.0) }
 
-fn drift(_cell: Int, neighbors: [Int], table: Table, zero: F64) -> Int {
+fn add_shift(_cell: Int, neighbors: [Int], table: Table, zero: F64) -> Int {
   (neighbors[0] + shift_of(table, zero)) % 3
 }
 
-fn sure_drift(cell: Int, neighbors: [Int], table: Table, zero: F64) -> List<Chance<Int>> {
-  certain(drift(cell, neighbors, table, zero))
+fn sure_add_shift(cell: Int, neighbors: [Int], table: Table, zero: F64) -> List<Chance<Int>> {
+  certain(add_shift(cell, neighbors, table, zero))
 }
 
 fn wall(_x: Int, _y: Int, table: Table, zero: F64) -> Source<Int> { :value(shift_of(table, zero)) }
-
-fn row() -> Automaton<Int> {
-  neighborhood = Neighborhood { tiling: :square, offsets: [Offset { dx: -1, dy: 0 }] }
-  Automaton(Layout<Int> { width: 4, height: 1, neighborhood, edge: :wrap }, 0)
-}
 
 type Call = step | step_by_chance | set_edge
 
 fn make(edit world: Automaton<Int>, call: Call, settings: Settings) -> Report<Int>? {
   Settings { table, zero } = settings
   match call {
-    :step => world.step(drift(_, _, table, zero))
-    :step_by_chance => world.step_by_chance(sure_drift(_, _, table, zero), 1)
+    :step => world.step(add_shift(_, _, table, zero))
+    :step_by_chance => world.step_by_chance(sure_add_shift(_, _, table, zero), 1)
     :set_edge => {
       world.set_edge(:custom(wall(_, _, table, zero)))
       none
     }
   }
 }
-
-fn refuse(_cell: Int, _neighbors: [Int]) -> List<Chance<Int>> { [] }
 
 fn lead_outside(x: Int, y: Int) -> Source<Int> { :cell(x, y) }
 
@@ -72,7 +65,7 @@ fn Turn.load(self) -> Settings {
 }
 
 test "only the first call with a table pays to compare it" (turns: [Turn; 8]) {
-  var world = row()
+  var world = row_of([0, 0, 0, 0])
   for turn in turns {
     settings = turn.load()
     _ = make(edit world, turn.call, settings)
@@ -85,7 +78,7 @@ test "only the first call with a table pays to compare it" (turns: [Turn; 8]) {
 
 // `steady` is never given equal settings, but only the very ones that it has in force.
 test "settings that are equal never change a cell or a report" (turns: [Turn; 12]) {
-  var world = row(), steady = row()
+  var world = row_of([0, 0, 0, 0]), steady = row_of([0, 0, 0, 0])
   var rule: (Call, Settings)? = none, edge: (Call, Settings)? = none
   for turn in turns {
     settings = turn.load()
@@ -113,7 +106,7 @@ fn become(_cell: Int, _neighbors: [Int], state: Roughly) -> Int { state.number }
 fn rough_wall(_x: Int, _y: Int, state: Roughly) -> Source<Int> { :value(state.number) }
 
 test "a setting counts as the same if it equals the one in force, or the one before it" {
-  var world = row()
+  var world = row_of([0, 0, 0, 0])
   for (number, in_force) in [(0, 0), (1, 0), (-1, 0), (-2, 0), (2, 2), (-1, -1)] {
     world.set_edge(:custom(rough_wall(_, _, Roughly { number })))
     world.step(become(_, _, Roughly { number }))

@@ -1,5 +1,5 @@
 import automata { Automaton, Edge, Layout, Neighborhood, Offset, Tiling }
-import ./helpers { drawn, life, picture }
+import ./helpers { copy_neighbor, drawn, life, loners, picture }
 import ./model { Model }
 
 test "after the first step, only a blinker's surroundings are visited" {
@@ -33,8 +33,6 @@ test "a new rule, or a new setting for the same one, wakes a quiet grid" {
   expect picture(world) == ["###.", "###.", "##.."]
 }
 
-fn drift(_cell: Int, neighbors: [Int]) -> Int { neighbors[0] }
-
 test "in every small grid, a lone change wakes exactly the cells that read it" {
   edge: Edge<Int> = each(:wrap, :mirror, :nearest, :fixed(0))
   (tiling, width, height) = (each(Tiling.all), each(1..=3), each(1..=4))
@@ -52,13 +50,13 @@ fn check_lone_changes(layout: Layout<Int>) {
     for x in 0..layout.width {
       var model = Model { layout, rows: List.filled(layout.height, List.filled(layout.width, 0)) }
       model.rows[y][x] = 1
-      model.step(drift)
+      model.step(copy_neighbor)
 
       var world = Automaton(layout, 0)
-      world.step(drift)
+      world.step(copy_neighbor)
       world.set(x, y, 1)
       other_readers = model.cells().sum() - model.rows[y][x]
-      expect world.step(drift).visited == 1 + other_readers and world.cells == model.cells()
+      expect world.step(copy_neighbor).visited == 1 + other_readers and world.cells == model.cells()
     }
   }
 }
@@ -66,8 +64,7 @@ fn check_lone_changes(layout: Layout<Int>) {
 fn negate(cell: F64, _neighbors: [F64]) -> F64 { -cell }
 
 test "a float zero keeps its sign, and a NaN always counts as changed" {
-  layout = Layout<F64> { width: 9, height: 1, neighborhood: Neighborhood.moore(0), edge: :wrap }
-  var world = Automaton(layout, 0.0)
+  var world = Automaton(loners<F64>(9, 1), 0.0)
   world.set(4, 0, 0.0 / 0.0)
   for _ in 0..3 {
     expect world.step(negate).changes.map(change => change.x) == [4]

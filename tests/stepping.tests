@@ -1,7 +1,7 @@
 import automata {
   Automaton, Change, Layout, LayoutError, Neighborhood, Offset, OutsideGrid, Source,
 }
-import ./helpers { drawn, life, picture }
+import ./helpers { copy_neighbor, drawn, life, picture }
 
 test "a blinker turns, and its changes come in reading order" {
   var world = drawn(["...", "###", "..."], :fixed(false))
@@ -20,8 +20,6 @@ test "a glider crosses the corner of a torus" {
   for _ in 0..4 { world.step(life) }
   expect picture(world) == ["#...##", "......", "......", "......", ".....#", "#....."]
 }
-
-fn copy_neighbor(_cell: Text, neighbors: [Text]) -> Text { neighbors[0] }
 
 // Updating in place would smear one word along the row, in one direction or the other.
 test "a cell reads its neighbor's old state, whichever side it's on" {
