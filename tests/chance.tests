@@ -1,6 +1,6 @@
 // Steps under rules of chance.
 import automata { Automaton, BadWeights, Chance, Neighborhood, Report, certain, choose }
-import ./helpers { drawn, keep, life, loners, torus, toss }
+import ./helpers { drawn, keep, life, loners, step_either_way, torus, toss }
 
 fn sure_life(is_alive: Bool, neighbors: [Bool]) -> List<Chance<Bool>> {
   next = life(is_alive, neighbors)
@@ -133,8 +133,6 @@ test "luck belongs to the place" {
   }
 }
 
-fn keep_for_certain(cell: Int, _neighbors: [Int]) -> List<Chance<Int>> { certain(cell) }
-
 table botch(cell: Int, _neighbors: [Int]) -> List<Chance<Int>> {
   0 | _ => certain(5)
   1 | _ => [(1, -1)]
@@ -145,24 +143,10 @@ test "a failed step leaves no trace" {
   is_plain = each(true, false)
   cells = [0, 0, 1, 2, 0, 0, 0, 0, 0]
   var world = Automaton<Int>.filled_by(loners(3, 3), (x, y) => cells[3 * y + x])
-  if is_plain { world.step(keep) } else { world.step_by_chance(keep_for_certain, 1) }
+  step_either_way(edit world, keep, is_plain)
   expect world.step_by_chance(botch, 1) fails BadWeights { x: 2, y: 0, problem: :negative }
   expect world.cells == cells and world.generation == 1
 
-  report = if is_plain { world.step(keep) } else { world.step_by_chance(keep_for_certain, 1) }
+  report = step_either_way(edit world, keep, is_plain)
   expect report.visited == 0 and report.status == :frozen
-}
-
-fn fall_if_negative(cell: F64, _neighbors: [F64], zero: F64) -> List<Chance<F64>> {
-  certain(if 1.0 / zero > 0.0 { cell } else { cell - 1.0 })
-}
-
-test "a setting that's equal to the last one counts as the last one" {
-  var world = Automaton(loners<F64>(3, 1), 5.0)
-  world.step_by_chance(fall_if_negative(_, _, 0.0), 1)
-  for cell in [6.0, 7.0] {
-    world.set(0, 0, cell)
-    world.step_by_chance(fall_if_negative(_, _, -0.0), 1)
-    expect world.cells == [cell, 5.0, 5.0]
-  }
 }

@@ -1,8 +1,6 @@
 // Replacing the edge in the middle of a run.
-import automata {
-  Automaton, Chance, Edge, Layout, LayoutError, Neighborhood, Offset, Report, Side, Source, certain,
-}
-import ./helpers { copy_neighbor, left_only, row_of, torus, toss }
+import automata { Automaton, Edge, Layout, LayoutError, Neighborhood, Offset, Side, Source }
+import ./helpers { copy_neighbor, left_only, row_of, step_either_way, torus, toss }
 
 fn stepped(edit world: Automaton<Int>) -> List<Int> {
   world.step(copy_neighbor)
@@ -89,21 +87,13 @@ test "luck goes on through new edges" {
   }
 }
 
-fn sure_copy_neighbor(cell: Int, neighbors: [Int]) -> List<Chance<Int>> {
-  certain(copy_neighbor(cell, neighbors))
-}
-
-fn step_either_way(edit world: Automaton<Int>, is_plain: Bool) -> Report<Int> {
-  if is_plain { world.step(copy_neighbor) } else { world.step_by_chance(sure_copy_neighbor, 1) }
-}
-
 test "a new edge thaws a frozen grid, from just the cells that look outside" {
   is_plain = each(true, false)
   var world = row_of([1, 2, 3, 4])
   world.set_edge(:nearest)
-  while step_either_way(edit world, is_plain).status is not :frozen {}
+  while step_either_way(edit world, copy_neighbor, is_plain).status is not :frozen {}
   world.set_edge(:fixed(9))
-  report = step_either_way(edit world, is_plain)
+  report = step_either_way(edit world, copy_neighbor, is_plain)
   expect world.cells == [9, 1, 1, 1] and report.visited == 1 and report.status == :changing
 }
 

@@ -1,5 +1,7 @@
 // The rules and grids that several files of tests share.
-import automata { Automaton, Chance, Edge, Layout, Neighborhood, Offset, Side }
+import automata {
+  Automaton, Chance, Edge, Layout, Neighborhood, Offset, Report, Rule, Side, certain,
+}
 import runtime
 
 pub fn life(is_alive: Bool, neighbors: [Bool]) -> Bool {
@@ -15,6 +17,19 @@ pub fn toss(_is_heads: Bool, _neighbors: [Bool]) -> List<Chance<Bool>> { [(true,
 
 // Its list is empty, so a step under it fails.
 pub fn refuse<Cell: Owned>(_cell: Cell, _neighbors: [Cell]) -> List<Chance<Cell>> { [] }
+
+// Steps under a rule as it is, or under a rule of chance that gives the same states for certain.
+pub fn step_either_way<Cell: Owned + Copy + Equal>(
+  edit world: Automaton<Cell>,
+  take rule: Rule<Cell>,
+  is_plain: Bool,
+) -> ignorable Report<Cell> {
+  if is_plain { world.step(rule) } else { world.step_by_chance(for_certain<Cell>(_, _, rule), 1) }
+}
+
+fn for_certain<Cell: Owned>(cell: Cell, neighbors: [Cell], rule: Rule<Cell>) -> List<Chance<Cell>> {
+  certain(rule(cell, neighbors))
+}
 
 pub fn torus<Cell: Owned + Copy>(side: Side, take neighborhood: Neighborhood) -> Layout<Cell> {
   Layout { width: side, height: side, neighborhood, edge: :wrap }

@@ -1,6 +1,22 @@
 // Settings that are equal to those in force, but aren't the very same.
 import automata { Automaton, Chance, Report, Source, certain }
-import ./helpers { refuse, row_of, work_of }
+import ./helpers { loners, refuse, row_of, step_either_way, work_of }
+
+fn fall_if_negative(cell: F64, _neighbors: [F64], zero: F64) -> F64 {
+  if 1.0 / zero > 0.0 { cell } else { cell - 1.0 }
+}
+
+// Otherwise the awake cells would follow the new rule, and the skipped ones the old.
+test "a setting that's equal to the last one counts as the last one, in every cell" {
+  is_plain = each(true, false)
+  var world = Automaton(loners<F64>(3, 1), 5.0)
+  step_either_way(edit world, fall_if_negative(_, _, 0.0), is_plain)
+  for cell in [6.0, 7.0] {
+    world.set(0, 0, cell)
+    step_either_way(edit world, fall_if_negative(_, _, -0.0), is_plain)
+    expect world.cells == [cell, 5.0, 5.0]
+  }
+}
 
 // The test runner counts work for a list of Ints even when it's compared with itself, so this holds
 // pairs.

@@ -72,17 +72,3 @@ test "a float zero keeps its sign, and a NaN always counts as changed" {
 
   expect world.cells[0].bits() == 0
 }
-
-fn fall_if_negative(cell: F64, _neighbors: [F64], zero: F64) -> F64 {
-  if 1.0 / zero > 0.0 { cell } else { cell - 1.0 }
-}
-
-// Otherwise the awake cells would follow the new rule, and the skipped ones the old.
-test "a setting that's equal to the last one counts as the last one, in every cell" {
-  layout = Layout<F64> { width: 3, height: 1, neighborhood: Neighborhood.moore(0), edge: :wrap }
-  var world = Automaton(layout, 5.0)
-  world.step(fall_if_negative(_, _, 0.0))
-  world.set(0, 0, 7.0)
-  world.step(fall_if_negative(_, _, -0.0))
-  expect world.cells == [7.0, 5.0, 5.0]
-}
