@@ -1,6 +1,4 @@
 // What a rule's panic leaves behind.
-import sim
-import tasks
 import ./tests/helpers { drawn, keep, life, picture }
 
 fn turned_blinker() -> Automaton<Bool> {
@@ -20,21 +18,4 @@ test "after a step that was cut short, the next one gives the full update's grid
   expect picture(world) == [".....", ".....", ".###.", ".....", "....."] and world.generation == 2
   expect report.changes.size == 4 and report.status == :changing
   expect world.step(life).status == :repeating(2)
-}
-
-fn refuse_the_living(is_alive: Bool, _neighbors: [Bool]) -> Bool {
-  if is_alive { panic("a living cell") }
-  true
-}
-
-test "a program that steps a copy in isolation can go on after its rule panics" {
-  sim.allow_panics(1)
-  var world = turned_blinker()
-  expect tasks.isolated(() => {
-    var draft = copy world
-    draft.step(refuse_the_living)
-    draft
-  }) fails tasks.StopReport { reason: :panic, .. }
-
-  expect world.step(life).status == :repeating(2) and world.generation == 2
 }

@@ -92,6 +92,19 @@ test "equal states are one" {
   expect dotted.step_by_chance(follow, seed).uncertain == 4 and dotted.get(4, 4) == :red
 }
 
+fn list_nan(_cell: F64, _neighbors: [F64], times: Size) -> List<Chance<F64>> {
+  List.filled(times, (F64.nan(), 1.0))
+}
+
+test "a NaN is certain if it's listed once, and uncertain if it's listed twice" {
+  (times, uncertain) = each((1, 0), (2, 1))
+  var world = Automaton(loners<F64>(1, 1), 0.0)
+  for _ in 0..3 {
+    report = world.step_by_chance(list_nan(_, _, times), 1)
+    expect report.changes.size == 1 and report.uncertain == uncertain and report.status == :changing
+  }
+}
+
 type Letter = a | b | c
 
 const letters: List<Chance<Letter>> = [(:a, 1), (:b, 0), (:c, 3)]

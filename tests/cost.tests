@@ -4,8 +4,8 @@ import automata { Automaton, Edge, Layout, Neighborhood, Offset, Rule, Side, Cha
 import sim
 import ./helpers { keep, life, refuse, torus, work_of }
 
-const blinker = [(3, 4), (4, 4), (5, 4)]
-const glider = [(4, 3), (5, 4), (3, 5), (4, 5), (5, 5)]
+const blinker_cells = [(3, 4), (4, 4), (5, 4)]
+const glider_cells = [(4, 3), (5, 4), (3, 5), (4, 5), (5, 5)]
 
 // Returns a torus that's past its first step, which has to visit every cell.
 fn started(side: Side, living: [(Int, Int)]) -> Automaton<Bool> {
@@ -24,13 +24,13 @@ fn work_of_steps(edit world: Automaton<Bool>, count: Int) -> Int {
 // Both widths are whole words of cells, so the grids differ only in how much is quiet. The steps
 // are enough for both saved grids to be retaken, and too few for the glider to reach an edge.
 test "a glider takes the same work on a large grid as on a small one" {
-  var small = started(64, glider), large = started(256, glider)
+  var small = started(64, glider_cells), large = started(256, glider_cells)
   work = work_of_steps(edit small, 200)
   expect work > 0 and work_of_steps(edit large, 200) == work
 }
 
 test "a step takes no more work late in a run than early on" {
-  var world = started(16, each(blinker[..], glider[..], []))
+  var world = started(16, each(blinker_cells[..], glider_cells[..], []))
 
   // By then the repeat has been found, which takes one comparison of whole grids.
   _ = work_of_steps(edit world, 128)
@@ -131,7 +131,7 @@ test "a new edge takes no work for a side that no cell looks past" {
 }
 
 fn work_of_keeping_the_edge(side: Side) -> Int {
-  var world = started(side, glider)
+  var world = started(side, glider_cells)
   work_of(() => {
     for _ in 0..10 {
       world.set_edge(:wrap)

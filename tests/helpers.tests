@@ -50,6 +50,11 @@ pub fn row_of(cells: [Int]) -> Automaton<Int> {
   Automaton.filled_by(layout, (x, _) => cells[x])
 }
 
+// Returns three living cells in a row, far from any edge.
+pub fn blinker() -> Automaton<Bool> {
+  Automaton.filled_by(torus<Bool>(20, Neighborhood.moore()), (x, y) => y == 5 and 4 <= x <= 6)
+}
+
 // Returns a square grid with Life's neighborhood, in which each # is a living cell.
 pub fn drawn(rows: [Str], take edge: Edge<Bool>) -> Automaton<Bool> {
   layout = Layout {

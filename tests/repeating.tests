@@ -1,5 +1,5 @@
-import automata { Automaton, Layout, Neighborhood, Rule, Status }
-import ./helpers { drawn, keep, life, loners }
+import automata { Automaton, Layout, Neighborhood, Report, Rule, Status }
+import ./helpers { blinker, drawn, keep, life, loners, step_either_way }
 
 // Steps until something is reported, and returns that with the generation that it came in.
 fn settle<Cell: Owned + Copy + Equal>(
@@ -37,6 +37,20 @@ test "a grid that an edit puts back isn't repeating" {
     expect world.step(life).status == :changing
     world.set(0, 0, true)
   }
+}
+
+test "a cell that's set and put back counts as an edit" {
+  is_plain = each(true, false)
+  var world = blinker()
+  for _ in 0..3 { step_either_way(edit world, life, is_plain) }
+  expect step_either_way(edit world, life, is_plain)
+    is Report { visited: 21, status: :repeating(2), .. }
+
+  for is_alive in [true, false] { world.set(15, 15, is_alive) }
+  expect step_either_way(edit world, life, is_plain)
+    is Report { visited: 30, status: :changing, .. }
+  expect step_either_way(edit world, life, is_plain)
+    is Report { visited: 21, status: :repeating(2), .. }
 }
 
 fn add(cell: Int, _neighbors: [Int], amount: Int) -> Int { cell + amount }

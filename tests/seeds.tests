@@ -134,3 +134,9 @@ test "a forest burns as it always has" {
   expect forest_fire(4354685564936845354) == (2701, 96)
   expect forest_fire(u64.max_value()) == (4, 3)
 }
+
+test "a forest burns the same in every version under a negative or a huge seed too" {
+  expect forest_fire(-7) == (3039, 127)
+  expect forest_fire(-5382687378899015554) == (2799, 192)
+  expect forest_fire(1 << 64) == (3057, 93)
+}

@@ -1,6 +1,6 @@
-// Settings that are equal to those in force, but aren't the very same.
+// When a rule's or an edge's settings count as the same as those in force.
 import automata { Automaton, Chance, Report, Source, certain }
-import ./helpers { loners, refuse, row_of, step_either_way, work_of }
+import ./helpers { blinker, life, loners, refuse, row_of, step_either_way, work_of }
 
 fn fall_if_negative(cell: F64, _neighbors: [F64], zero: F64) -> F64 {
   if 1.0 / zero > 0.0 { cell } else { cell - 1.0 }
@@ -16,6 +16,21 @@ test "a setting that's equal to the last one counts as the last one, in every ce
     step_either_way(edit world, fall_if_negative(_, _, -0.0), is_plain)
     expect world.cells == [cell, 5.0, 5.0]
   }
+}
+
+fn life_ignoring(is_alive: Bool, neighbors: [Bool], _setting: F64) -> Bool {
+  life(is_alive, neighbors)
+}
+
+test "a setting of NaN makes every step's rule a new one" {
+  is_plain = each(true, false)
+  var world = blinker()
+  for _ in 0..100 {
+    report = step_either_way(edit world, life_ignoring(_, _, F64.nan()), is_plain)
+    expect report.visited == 400 and report.changes.size == 4 and report.status == :changing
+  }
+
+  expect world.cells == blinker().cells
 }
 
 // The test runner counts work for a list of Ints even when it's compared with itself, so this holds

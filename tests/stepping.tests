@@ -46,6 +46,47 @@ test "hexagons can't wrap at an odd height" {
   expect Automaton(Layout { ..layout, edge: :mirror }, false) succeeds
 }
 
+test "above and below one row of mirrored hexagons, a place shows the cell on its left" {
+  (dy, expected) = each((-1, [1, 1, 2, 3]), (1, [1, 2, 3, 3]))
+  neighborhood = Neighborhood { tiling: :hexagonal, offsets: [Offset { dx: 0, dy }] }
+  layout = Layout<Int> { width: 4, height: 1, neighborhood, edge: :mirror }
+  var world = Automaton.filled_by(layout, (x, _) => x + 1)
+  world.step(copy_neighbor)
+  expect world.cells == expected
+}
+
+// This is the README's custom edge.
+fn cylinder(x: Int, y: Int, width: Int, height: Int) -> Source<Bool> {
+  if 0 <= y < height { :cell(x.floor_mod(width), y) } else { :value(false) }
+}
+
+fn on_a_cylinder(living: [(Int, Int)]) -> Automaton<Bool> {
+  neighborhood = Neighborhood.moore()
+  layout = Layout<Bool> {
+    width: 40,
+    height: 20,
+    neighborhood,
+    edge: :custom(cylinder(_, _, 40, 20)),
+  }
+
+  Automaton.filled_by(layout, (x, y) => living.has((x, y)))
+}
+
+test "a blinker turns across a cylinder's seam" {
+  var world = on_a_cylinder([(39, 5), (0, 5), (1, 5)])
+  world.step(life)
+  expect world.cells == on_a_cylinder([(0, 4), (0, 5), (0, 6)]).cells
+  expect world.step(life).status == :repeating(2)
+}
+
+test "a blinker dies at a cylinder's top" {
+  var world = on_a_cylinder([(4, 0), (5, 0), (6, 0)])
+  world.step(life)
+  expect world.cells == on_a_cylinder([(5, 0), (5, 1)]).cells
+  expect world.step(life).status == :changing and not world.cells.has(true)
+  expect world.step(life).status == :frozen
+}
+
 fn forgets_the_bottom(x: Int, y: Int) -> Source<Bool> { :cell(x.floor_mod(2), max(y, 0)) }
 
 test "a custom edge that leads outside is refused before any step" {
