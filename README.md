@@ -218,7 +218,7 @@ The proofs assume that your rule and your custom edge return without a panic. Th
 - The times above. test/large.stet fails only if one is several times worse, beside another from the same run. The memory of a running grid was measured by hand.
 - That what's far too large for memory panics at once, in tests/oversized.tests.
 - Which edges keep a diffusing total, in tests/diffusion.tests.
-- That a program which imports the package can be released, with its own cell type, a rule of either kind that might panic, and claims of its own. test/release.sh, test/importers.sh, test/relying.sh, test/texts.sh and slow/shapes.sh release some, and this page's examples.
+- That a program which imports the package can be released, with its own cell type, a rule of either kind that might panic, and claims of its own. The release scripts in test/ and slow/ release some, and this page's examples.
 
 The main test, tests/agreement.tests, runs random layouts, rules of both kinds, seeds, failed steps, edits and new edges beside a slow model that updates every cell and remembers every grid. The model takes its luck from `choose`. Its grids go up to 90 × 70 or 300 on one side, with the built-in neighborhoods up to radius 3 and others of up to 24 offsets.
 

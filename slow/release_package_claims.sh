@@ -1,22 +1,15 @@
 #!/bin/sh
-# Releases a program that relies on the claims of every call, for cells of many shapes.
-# It takes over a minute, so run it by hand, from the project's top.
-set -eu
+# The cases of test/release_package_claims.sh that are too slow for the gate. Run this by hand, from
+# the project's top.
+. test/helpers/user_project.sh
 
-package=$PWD
-folder=$(mktemp -d)
-trap 'rm -rf "$folder"' EXIT
-
-stet new "$folder/user" tool empty > /dev/null
-cd "$folder/user"
-stet add "$package" local/automata
-
-cat > src/main.stet <<'END'
+# This relies on the claims of every call, for cells of many shapes.
+release_and_expect '10' <<'END'
 import local/automata { Automaton, Chance, Layout, Neighborhood }
 
-fn drift<Cell: Owned + Copy>(_cell: Cell, neighbors: [Cell]) -> Cell { neighbors[0] }
+fn copy_neighbor<Cell: Owned + Copy>(_cell: Cell, neighbors: [Cell]) -> Cell { neighbors[0] }
 
-fn sure_drift<Cell: Owned + Copy>(_cell: Cell, neighbors: [Cell]) -> List<Chance<Cell>> {
+fn sure_copy_neighbor<Cell: Owned + Copy>(_cell: Cell, neighbors: [Cell]) -> List<Chance<Cell>> {
   [(neighbors[0], 1.0)]
 }
 
@@ -27,8 +20,8 @@ fn play<Cell: Owned + Copy + Equal>(cell: Cell) -> Automaton<Cell> {
   var world = Automaton(layout, cell)
   world.set(0, 0, cell)
   world.set_edge(:fixed(cell))
-  world.step(drift)
-  world.step_by_chance(sure_drift, 1)
+  world.step(copy_neighbor)
+  world.step_by_chance(sure_copy_neighbor, 1)
   world
 }
 
@@ -50,6 +43,3 @@ fn main() {
   Console.print("{steps}")
 }
 END
-
-stet release -o out/program < /dev/null
-test "$(out/program < /dev/null)" = 10

@@ -1,22 +1,8 @@
 #!/bin/sh
-# Releases programs whose own claims rest on the package's. Such a release proves the package's claims
-# again, for its own cells and rules, and without supposing that those rules return.
-set -eu
-
-package=$PWD
-folder=$(mktemp -d)
-trap 'rm -rf "$folder"' EXIT
-
-stet new "$folder/user" tool empty > /dev/null
-cd "$folder/user"
-stet add "$package" local/automata
-
-# Releases the program on the standard input, and compares what it prints with the argument.
-release_and_expect() {
-  cat > src/main.stet
-  stet release -o out/program < /dev/null
-  test "$(out/program < /dev/null)" = "$1"
-}
+# Releases programs whose claims rest on the package's. Such a release proves the package's claims
+# again, for its own cells and rules, and without supposing that those rules return. A case that
+# would take this script past a minute goes in the one of the same name in slow/.
+. test/helpers/user_project.sh
 
 release_and_expect '[2, 2]' <<'END'
 import local/automata { Automaton, Layout, Neighborhood }
@@ -127,3 +113,43 @@ fn main() {
   Console.print("{game.world.cells}")
 }
 END
+
+# A text has a limit on its size, which the proofs have to know.
+release_and_expect '["aa", "aa"]' <<'END'
+import local/automata { Automaton, Layout, Neighborhood }
+
+fn join(cell: Text, neighbors: [Text]) -> Text { cell + neighbors[0] }
+
+type Game { world: Automaton<Text> }
+  claim @world.is_valid()
+
+fn Game.tick(edit self) { @world.step(join) }
+
+fn main() {
+  layout = Layout<Text> { width: 2, height: 1, neighborhood: Neighborhood.moore(), edge: :wrap }
+  var game = Game { world: Automaton.new(layout, "a") }
+  game.tick()
+  Console.print("{game.world.cells}")
+}
+END
+
+# A release is slow if a proof needs its longer search, so this has to pass without that.
+cat > src/main.stet <<'END'
+import local/automata { Automaton, Chance, Layout, Neighborhood }
+
+fn join(cell: Text, neighbors: [Text]) -> List<Chance<Text>> { [(cell + neighbors[0], 1.0)] }
+
+fn tick(edit world: Automaton<Text>) {
+  claim if (old world).is_valid() { world.is_valid() }
+
+  world.step_by_chance(join, 1)
+}
+
+fn main() {
+  layout = Layout<Text> { width: 2, height: 1, neighborhood: Neighborhood.moore(), edge: :wrap }
+  var world = Automaton.new(layout, "a")
+  tick(edit world)
+}
+END
+
+stet prove < /dev/null
