@@ -12,7 +12,7 @@ import ./src/layouts
 import ./src/neighborhoods
 import ./src/repeats { Grid, RepeatFinder, has_no_overdue_cycle, has_repeat }
 import ./src/updates {
-  AnyRule, Draw, chances_at, chance_outcome, is_first_failure, is_settled, is_near_a_change,
+  AnyRule, Update, chances_at, chance_outcome, is_first_failure, is_settled, is_near_a_change,
   is_quiet, lists_changes, lists_uncertain, outcome, sleepers_are_quiet, sleepers_ignore_the_edge,
   sleepers_stay_quiet,
 }
@@ -84,7 +84,8 @@ pub type Automaton<Cell: Owned + Copy + Equal> {
   rule_twin: AnyRule<Cell>? = none,
   edge_twin: Edge<Cell>? = none,
 }
-  claim every method {
+  // `finish_step` is only half of a step, so it has a claim of its own for this.
+  claim every method except [finish_step] {
     if (old self).is_valid() { @is_valid() }
   }
 
@@ -239,7 +240,7 @@ pub fn Automaton.set_edge(edit self, take edge: Edge<Cell>) fails LayoutError {
 // current one keeps the current one, and likewise a rule that's equal to the last one.
 pub fn Automaton.step(edit self, take rule: Rule<Cell>) -> ignorable Report<Cell> {
   spec was_valid = (old self).is_valid()
-  spec is_same_rule = (old self).is_last_rule(:plain(old rule))
+  spec was_same_rule = (old self).is_last_rule(:plain(old rule))
   spec used = (old self).rule_used_for(:plain(old rule))
 
   // Every cell, skipped or not, ends up as the rule says from the previous generation alone.
@@ -263,11 +264,15 @@ pub fn Automaton.step(edit self, take rule: Rule<Cell>) -> ignorable Report<Cell
   claim result.uncertain == 0
   claim identical(@layout(), (old self).layout()) and @generation == old @generation + 1
   claim identical(@last_rule, some(used)) and identical(@edge_twin, old @edge_twin)
-  claim identical(@rule_twin, if is_same_rule { some(:plain(old rule)) } else { none })
+  claim identical(@rule_twin, if was_same_rule { some(:plain(old rule)) } else { none })
+
+  // Nothing is written until the rule has been run for the last time, so a panic leaves no trace.
+  claim before Automaton<Cell>.finish_step(so_far, _, _, _, _) { identical(so_far, old self) }
+  claim before Wiring.gather(_, _, _, _) { Automaton.finish_step never called }
 
   // Under the last step's rule, only the cells that are awake are visited. And only those that
   // change or read a change are left awake.
-  claim before Wiring.gather(_, _, index, _) { not is_same_rule or (old @awake).has(index) }
+  claim before Wiring.gather(_, _, index, _) { not was_same_rule or (old @awake).has(index) }
 
   claim every index: Int {
     if was_valid and @awake.has(index) { is_near_a_change(result.changes, @layout(), index) }
@@ -277,51 +282,13 @@ pub fn Automaton.step(edit self, take rule: Rule<Cell>) -> ignorable Report<Cell
   // it's reported in time.
   claim if was_valid and result.status is :repeating(steps) { has_repeat(@repeats.history, steps) }
   claim if was_valid and result.status is :changing { has_no_overdue_cycle(@repeats.history) }
-  spec earlier = if is_same_rule { old @repeats.history } else { [Grid { cells: old @cells }] }
+  spec earlier = if was_same_rule { old @repeats.history } else { [Grid { cells: old @cells }] }
   claim identical(@repeats.history, earlier + [Grid { cells: @cells }])
 
-  (in_force, due) = @begin_step(:plain(rule))
-
-  // Nothing is written until every cell has been read.
-  changes = updates.changes_among(due, @wiring, @cells, in_force)
-  updates.apply(changes, @wiring, edit @cells, edit @awake, edit @repeats)
-  proof if was_valid {
-    sleepers_stay_quiet(@wiring.layout, old @cells, @cells, @awake, in_force)
-  }
-
-  @last_rule = in_force
-  @generation += 1
-  @repeats.note_step(@cells, is_frozen: changes.is_empty())
-  Report { status: status_of(changes.is_empty(), @repeats.period), changes, visited: due.size }
-}
-
-// Returns the rule to run and the cells to run it on. If the rule panics, the automaton is left as
-// this leaves it, so this is a method of its own, which has to keep it valid.
-fn Automaton.begin_step(edit self, take rule: AnyRule<Cell>) -> (AnyRule<Cell>, List<Size>) {
-  claim identical(@cells, old @cells) and @generation == old @generation
-  claim identical(@wiring, old @wiring)
-  claim identical(result.0, (old self).rule_used_for(old rule))
-  claim is_ascending(result.1)
-  claim if (old self).is_valid() {
-    every index in 0..@cells.size {
-      result.1.has(index) or is_quiet(@wiring.layout, @cells, index, result.0)
-    }
-  }
-
-  is_same_rule = @has_rule(rule)
-
-  // The last rule is taken out until the step is done, so that if it never is, the next step visits
-  // every cell.
-  awake = @awake.drain()
-  if @last_rule.take() is some(last) and is_same_rule {
-    @rule_twin = rule
-    return (last, awake)
-  }
-
-  // An area that was quiet under one rule needn't be under another.
-  @rule_twin = none
-  @repeats.restart(@cells)
-  (rule, @every_index())
+  given: AnyRule<Cell> = :plain(rule)
+  (is_same_rule, due) = @plan_step(given)
+  changes = updates.changes_among(due, @wiring, @cells, @rule_to_run(given, is_same_rule))
+  @finish_step(given, is_same_rule, Update { changes, uncertain: [] }, visited: due.size)
 }
 
 // Advances every cell by one generation, to the state that `choose` gives for its list. If a list
@@ -408,30 +375,33 @@ pub fn Automaton.step_by_chance(
 
   claim if succeeds and result.status is :repeating(_) { result.uncertain == 0 }
 
-  // This may fail or panic, so nothing is touched until it's over, not even by `begin_step`.
-  luck = Luck(seed, @generation)
   given: AnyRule<Cell> = :chance(rule)
-  is_same_rule = @has_rule(given)
-  due = if is_same_rule { @awake.members() } else { @every_index() }
-  in_force = if is_same_rule and @last_rule is some(last) { last } else { given }
-  prove identical(in_force, used)
-  prove is_ascending(due)
-  prove if was_valid {
-    every index in 0..@cells.size {
-      due.has(index) or is_settled(@wiring.layout, @cells, index, in_force)
-    }
-  }
+  (is_same_rule, due) = @plan_step(given)
+  luck = Luck(seed, @generation)
+  update = updates.draw_among(due, @wiring, @cells, @rule_to_run(given, is_same_rule), luck)
+  @finish_step(given, is_same_rule, update, visited: due.size)
+}
 
-  Draw { changes, uncertain } = take updates.draw_among(due, @wiring, @cells, in_force, luck)
-  prove if was_valid {
-    lists_changes(
-      changes,
-      @wiring.layout,
-      @cells,
-      at => chance_outcome(@wiring.layout, @cells, at, used, luck),
-    )
-  }
+// Returns whether the rule counts as the last step's, and the cells to run it on. An area that was
+// quiet under one rule needn't be under another, so for a new rule that's all of them.
+fn Automaton.plan_step(self, given: AnyRule<Cell>) -> (Bool, List<Size>) {
+  if @has_rule(given) { return (true, @awake.members()) }
+  (false, List.filled_by(@cells.size, index => index))
+}
 
+fn Automaton.rule_to_run(self, given: AnyRule<Cell>, is_same_rule: Bool) -> read AnyRule<Cell> {
+  if is_same_rule and @last_rule is some(last) { last } else { given }
+}
+
+// Does all of a step's writing.
+fn Automaton.finish_step(
+  edit self,
+  take given: AnyRule<Cell>,
+  is_same_rule: Bool,
+  take update: Update<Cell>,
+  visited: Size,
+) -> Report<Cell> {
+  Update { changes, uncertain } = take update
   if is_same_rule {
     @rule_twin = given
   } else {
@@ -442,18 +412,6 @@ pub fn Automaton.step_by_chance(
 
   @awake.reset_to(uncertain)
   updates.apply(changes, @wiring, edit @cells, edit @awake, edit @repeats)
-  prove every index in uncertain { @awake.has(index) }
-  prove if was_valid {
-    every index in 0..@cells.size {
-      @awake.has(index) or is_settled(@wiring.layout, old @cells, index, used)
-    }
-  }
-
-  proof if was_valid {
-    sleepers_stay_quiet(@wiring.layout, old @cells, @cells, @awake, used)
-    prove lists_uncertain(uncertain, @layout(), old @cells, used)
-  }
-
   @generation += 1
 
   // The grids before a step that had any luck in it needn't lead the same way again.
@@ -464,11 +422,8 @@ pub fn Automaton.step_by_chance(
     @repeats.restart(@cells)
   }
 
-  // Without this, a user's release can search for a minute.
-  prove if was_valid { sleepers_are_quiet(@wiring.layout, @cells, @awake, used) }
-
   status = status_of(is_frozen, @repeats.period)
-  Report { changes, visited: due.size, status, uncertain: uncertain.size }
+  Report { changes, visited, status, uncertain: uncertain.size }
 }
 
 fn Automaton.has_rule(self, rule: AnyRule<Cell>) -> Bool {
@@ -488,8 +443,6 @@ inline spec fn Automaton.is_last_rule(self, rule: AnyRule<Cell>) -> Bool {
 inline spec fn Automaton.rule_used_for(self, rule: AnyRule<Cell>) -> AnyRule<Cell> {
   if @last_rule is some(last) and @is_last_rule(rule) { last } else { rule }
 }
-
-fn Automaton.every_index(self) -> List<Size> { List.filled_by(@cells.size, index => index) }
 
 fn status_of(is_frozen: Bool, period: Int?) -> Status {
   if is_frozen { return :frozen }

@@ -5,7 +5,7 @@
 pub type CellSet { words: List<u64>, used_words: List<Size> }
   claim every at in 0..@words.size { @words[at] == 0 or @used_words.has(at) }
 
-  // Draining takes time for each listed word, so none may be listed needlessly or twice.
+  // Listing the members takes time for each listed word, so none may be listed needlessly or twice.
   claim every at in @used_words { at < @words.size and @words[at] != 0 }
   claim @used_words.size == @words.count(word => word != 0)
   claim every at in @used_words { @used_words.count_of(at) == 1 }
@@ -51,6 +51,7 @@ pub fn CellSet.members(self) -> List<Size> {
 
   var members = List<Size>(), in_order = copy @used_words
   in_order.sort_by_int(at => at)
+  members.reserve(in_order.sum(at => @words[at].count_ones()))
   for done, at in in_order {
     // The words are taken in order, so their members come in order too.
     invariant is_ascending(members)
@@ -74,36 +75,6 @@ pub fn CellSet.reset_to(edit self, members: [Size]) {
   for at in @used_words { @words[at] = 0 }
   @used_words.clear()
   for member in members { @add(member) }
-}
-
-// Empties the set, and returns what it held in ascending order.
-pub fn CellSet.drain(edit self) -> List<Size> {
-  claim every index: Int { not @has(index) }
-  claim every index in result { (old self).has(index) }
-  claim every index: Size {
-    if (old self).has(index) { result.has(index) }
-  }
-
-  claim is_ascending(result)
-
-  var members = List<Size>()
-  @used_words.sort_by_int(at => at)
-  spec full = @words
-  for done, at in @used_words {
-    invariant every other in 0..full.size {
-      @words[other] == if @used_words[..done].has(other) { 0 } else { full[other] }
-    }
-
-    invariant every index in members { is_set(full, index) and @used_words[..done].has(index / 64) }
-    invariant every index: Size {
-      if is_set(full, index) and @used_words[..done].has(index / 64) { members.has(index) }
-    }
-
-    push_members(replace(edit @words[at], 0), at, edit members)
-  }
-
-  @used_words.clear()
-  members
 }
 
 fn push_members(word: u64, at: Size, edit members: List<Size>) {

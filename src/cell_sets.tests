@@ -1,9 +1,10 @@
-test "draining gives each member once and in order, and leaves none behind" (added: List<u8>) {
+test "listing gives each member once and in order, and emptying leaves none" (added: List<u8>) {
   var set = CellSet.new(256)
   for _ in 0..2 {
     for index in added { set.add(index) }
-    expect set.drain() == Set.of(added.map(Size)).keys().sorted()
-    expect set.drain().is_empty()
+    expect set.members() == Set.of(added.map(Size)).keys().sorted()
+    set.reset_to([])
+    expect set.members().is_empty()
   }
 }
 

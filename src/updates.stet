@@ -77,8 +77,8 @@ pub fn changes_among<Cell: Owned + Copy + Equal>(
   changes
 }
 
-// What a rule of chance would change, and the indexes of the cells that it left to luck.
-pub data Draw<Cell> { changes: List<Change<Cell>>, uncertain: List<Size> }
+// What a step would change, and the indexes of the cells that it left to luck.
+pub data Update<Cell> { changes: List<Change<Cell>>, uncertain: List<Size> }
 
 // Runs a rule of chance on each cell that's due, and chooses from its list.
 pub fn draw_among<Cell: Owned + Copy + Equal>(
@@ -87,7 +87,7 @@ pub fn draw_among<Cell: Owned + Copy + Equal>(
   cells: [Cell],
   rule: AnyRule<Cell>,
   luck: Luck,
-) -> Draw<Cell> fails BadWeights {
+) -> Update<Cell> fails BadWeights {
   spec layout = wiring.layout
   require cells.size == wiring.layout.cell_count()
   spec skips_safely = wiring.is_valid()
@@ -171,7 +171,7 @@ pub fn draw_among<Cell: Owned + Copy + Equal>(
     if after != before { changes.push(Change { x, y, before, after }) }
   }
 
-  Draw { changes, uncertain }
+  Update { changes, uncertain }
 }
 
 // Makes the changes, and wakes the cells that the next step has to visit because of them.
