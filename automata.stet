@@ -11,6 +11,7 @@ import ./src/chances { Luck, has_rivals, is_sound, pick, picked_at }
 import ./src/layouts
 import ./src/neighborhoods
 import ./src/repeats { Grid, RepeatFinder, has_no_overdue_cycle, has_repeat }
+import ./src/twins { Twin }
 import ./src/updates {
   AnyRule, Update, chances_at, chance_outcome, is_first_failure, is_settled, is_near_a_change,
   is_quiet, lists_changes, lists_uncertain, outcome, sleepers_are_quiet, sleepers_ignore_the_edge,
@@ -70,19 +71,16 @@ OutsideGrid is Shown {
 
 pub type Automaton<Cell: Owned + Copy + Equal> {
   wiring: Wiring<Cell>,
+  edge_twin: Twin<Edge<Cell>> = Twin.new(),
   // The whole grid, in reading order.
   pub readonly cells: List<Cell>,
   // How many steps have been taken.
   pub readonly generation: Int = 0,
   last_rule: AnyRule<Cell>? = none,
+  rule_twin: Twin<AnyRule<Cell>> = Twin.new(),
   // The cells that `last_rule` might change. It would leave every other cell as it is, for certain.
   awake: CellSet,
   repeats: RepeatFinder<Cell>,
-  // A twin is the latest rule or edge that was given and was equal to the one in force. It's never
-  // run, but the next is compared with it first. That's quick if they share a `Frozen` table, even
-  // though the one in force has its own.
-  rule_twin: AnyRule<Cell>? = none,
-  edge_twin: Edge<Cell>? = none,
 }
   // `finish_step` is only half of a step, so it has a claim of its own for this.
   claim every method except [finish_step] {
@@ -96,8 +94,9 @@ pub spec fn Automaton.is_valid(self) -> Bool {
     and @repeats.follows(@cells)
     and identical(@repeats.history.last(), some(Grid { cells: @cells }))
     and if @last_rule is some(rule) {
+      // A rule that equals the twin has the last rule run in its place, so they're of one kind.
       sleepers_are_quiet(@wiring.layout, @cells, @awake, rule)
-        and (@rule_twin is none or (@rule_twin is :plain(_)) == (rule is :plain(_)))
+        and (@rule_twin.latest is none or (@rule_twin.latest is :plain(_)) == (rule is :plain(_)))
     } else {
       true
     }
@@ -131,7 +130,10 @@ pub fn Automaton.filled_by(
     result.last_rule is none and identical(result.repeats.history, [Grid { cells: result.cells }])
   }
 
-  claim if succeeds { result.rule_twin is none and result.edge_twin is none }
+  claim if succeeds {
+    result.rule_twin.latest is none and result.edge_twin.latest is none
+  }
+
   claim fails == not (old layout).is_valid()
 
   // The room comes first, so that a grid that's too large stops here, before each cell is wired.
@@ -197,8 +199,7 @@ pub fn Automaton.set(edit self, x: Int, y: Int, take cell: Cell) fails OutsideGr
 // changes nothing. If the edge is equal to its own, its own stays in force.
 pub fn Automaton.set_edge(edit self, take edge: Edge<Cell>) fails LayoutError {
   spec wanted = Layout { ..(old self).layout(), edge: old edge }
-  spec is_new =
-    old edge != (old self).layout().edge and not (old @edge_twin is some(twin) and old edge == twin)
+  spec is_new = not (old @edge_twin).counts_as_same(old edge, (old self).layout().edge)
 
   claim identical(@cells, old @cells) and @generation == old @generation
   claim identical(@last_rule, old @last_rule) and identical(@rule_twin, old @rule_twin)
@@ -211,9 +212,10 @@ pub fn Automaton.set_edge(edit self, take edge: Edge<Cell>) fails LayoutError {
   } else if is_new {
     identical(@layout(), wanted)
       and identical(@repeats.history, [Grid { cells: @cells }])
-      and @edge_twin is none
+      and @edge_twin.latest is none
   } else {
-    identical(self, Automaton { ..old self, edge_twin: old edge })
+    identical(self, Automaton { ..old self, edge_twin: @edge_twin })
+      and identical(@edge_twin.latest, some(old edge))
   }
 
   // It wakes no more than the cells that look outside.
@@ -221,14 +223,14 @@ pub fn Automaton.set_edge(edit self, take edge: Edge<Cell>) fails LayoutError {
     if @awake.has(index) { (old @awake).has(index) or @layout().looks_outside(index) }
   }
 
-  if (@edge_twin is some(twin) and edge == twin) or edge == @layout().edge {
-    @edge_twin = edge
+  if @edge_twin.matches(edge, in_force: @layout().edge) {
+    @edge_twin.remember(edge)
     return
   }
 
   // This may fail or panic, so it comes before anything else is touched.
   @wiring = Wiring(Layout { ..@layout(), edge })
-  @edge_twin = none
+  @edge_twin.forget()
   @wiring.wake_rim(edit @awake)
   @repeats.restart(@cells)
   proof if (old self).is_valid() and @last_rule is some(rule) {
@@ -264,7 +266,7 @@ pub fn Automaton.step(edit self, take rule: Rule<Cell>) -> ignorable Report<Cell
   claim result.uncertain == 0
   claim identical(@layout(), (old self).layout()) and @generation == old @generation + 1
   claim identical(@last_rule, some(used)) and identical(@edge_twin, old @edge_twin)
-  claim identical(@rule_twin, if was_same_rule { some(:plain(old rule)) } else { none })
+  claim identical(@rule_twin.latest, if was_same_rule { some(:plain(old rule)) } else { none })
 
   // Nothing is written until the rule has been run for the last time, so a panic leaves no trace.
   claim before Automaton<Cell>.finish_step(so_far, _, _, _, _) { identical(so_far, old self) }
@@ -336,7 +338,7 @@ pub fn Automaton.step_by_chance(
   claim if succeeds {
     @generation == old @generation + 1
       and identical(@last_rule, some(used))
-      and identical(@rule_twin, if was_same_rule { some(:chance(old rule)) } else { none })
+      and identical(@rule_twin.latest, if was_same_rule { some(:chance(old rule)) } else { none })
   }
 
   // Under the last step's rule, whatever the seed, only the cells that are awake are visited. And
@@ -385,7 +387,10 @@ pub fn Automaton.step_by_chance(
 // Returns whether the rule counts as the last step's, and the cells to run it on. An area that was
 // quiet under one rule needn't be under another, so for a new rule that's all of them.
 fn Automaton.plan_step(self, given: AnyRule<Cell>) -> (Bool, List<Size>) {
-  if @has_rule(given) { return (true, @awake.members()) }
+  if @last_rule is some(last) and @rule_twin.matches(given, in_force: last) {
+    return (true, @awake.members())
+  }
+
   (false, List.filled_by(@cells.size, index => index))
 }
 
@@ -403,10 +408,10 @@ fn Automaton.finish_step(
 ) -> Report<Cell> {
   Update { changes, uncertain } = take update
   if is_same_rule {
-    @rule_twin = given
+    @rule_twin.remember(given)
   } else {
     @last_rule = given
-    @rule_twin = none
+    @rule_twin.forget()
     @repeats.restart(@cells)
   }
 
@@ -426,17 +431,10 @@ fn Automaton.finish_step(
   Report { changes, visited, status, uncertain: uncertain.size }
 }
 
-fn Automaton.has_rule(self, rule: AnyRule<Cell>) -> Bool {
-  @last_rule is some(last) and ((@rule_twin is some(twin) and twin == rule) or last == rule)
-}
+// The next two are inline for the same reason as `Twin.counts_as_same`.
 
-// The next two are inline, or a user's release would have to prove that a setting's own `equals`
-// can't panic.
-
-// The rule equals the last one or its twin. If it equals the twin, it equals both, unless a
-// setting's own `equals` isn't transitive, which no proof can rule out.
 inline spec fn Automaton.is_last_rule(self, rule: AnyRule<Cell>) -> Bool {
-  @last_rule == some(rule) or (@last_rule is not none and @rule_twin == some(rule))
+  @last_rule is some(last) and @rule_twin.counts_as_same(rule, last)
 }
 
 // The rule that a step runs if it's given this one.
