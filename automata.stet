@@ -6,17 +6,20 @@ pub module
 // types. A user's release would have to prove those again for their own cell and rule, and that
 // often fails. Use a claim with a condition, such as `is_valid`. The scripts in test/ check this.
 
-import ./src/cell_sets { CellSet, is_ascending }
+import ./src/cell_sets { CellSet }
 import ./src/chances { Luck, has_rivals, is_sound, pick, picked_at }
+import ./src/change_lists { is_near_a_change, lists_changes }
 import ./src/layouts
 import ./src/neighborhoods
 import ./src/repeats { Grid, RepeatFinder, has_no_overdue_cycle, has_repeat }
-import ./src/twins { Twin }
-import ./src/updates {
-  AnyRule, Update, chances_at, chance_outcome, is_first_failure, is_settled, is_near_a_change,
-  is_quiet, lists_changes, lists_uncertain, outcome, sleepers_are_quiet, sleepers_ignore_the_edge,
-  sleepers_stay_quiet,
+import ./src/rules {
+  AnyRule, chance_outcome, chances_at, is_first_failure, lists_uncertain, outcome,
 }
+import ./src/sleepers {
+  is_settled, sleepers_are_quiet, sleepers_ignore_the_edge, sleepers_stay_quiet,
+}
+import ./src/twins { Twin }
+import ./src/updates { Update }
 import ./src/wirings { Wiring }
 
 pub type Tiling = neighborhoods.Tiling
@@ -29,7 +32,7 @@ pub type Source<Cell> = layouts.Source<Cell>
 pub type Edge<Cell> = layouts.Edge<Cell>
 pub type Layout<Cell: Owned + Copy> = layouts.Layout<Cell>
 pub type LayoutError = layouts.LayoutError
-pub type Change<Cell> = updates.Change<Cell>
+pub type Change<Cell> = change_lists.Change<Cell>
 pub type Chance<Cell> = chances.Chance<Cell>
 pub type BadWeights = chances.BadWeights
 pub type WeightProblem = chances.WeightProblem
