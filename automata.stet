@@ -13,7 +13,7 @@ import ./src/layouts
 import ./src/neighborhoods
 import ./src/repeats { Grid, RepeatFinder, has_no_overdue_cycle, has_repeat }
 import ./src/rules {
-  AnyRule, chance_outcome, chances_at, is_first_failure, lists_uncertain, outcome,
+  AnyRule, Stored, chance_outcome, chances_at, is_first_failure, lists_uncertain, outcome,
 }
 import ./src/sleepers {
   is_settled, sleepers_are_quiet, sleepers_ignore_the_edge, sleepers_stay_quiet,
@@ -245,8 +245,9 @@ pub fn Automaton.set_edge(edit self, take edge: Edge<Cell>) fails LayoutError {
 // current one keeps the current one, and likewise a rule that's equal to the last one.
 pub fn Automaton.step(edit self, take rule: Rule<Cell>) -> ignorable Report<Cell> {
   spec was_valid = (old self).is_valid()
-  spec was_same_rule = (old self).is_last_rule(:plain(old rule))
-  spec used = (old self).rule_used_for(:plain(old rule))
+  spec stored = Stored { rule: old rule }
+  spec was_same_rule = (old self).is_last_rule(:plain(stored))
+  spec used = if was_same_rule and old @last_rule is some(:plain(last)) { last } else { stored }
 
   // Every cell, skipped or not, ends up as the rule says from the previous generation alone.
   claim if was_valid {
@@ -268,8 +269,8 @@ pub fn Automaton.step(edit self, take rule: Rule<Cell>) -> ignorable Report<Cell
   claim (result.status is :frozen) == result.changes.is_empty()
   claim result.uncertain == 0
   claim identical(@layout(), (old self).layout()) and @generation == old @generation + 1
-  claim identical(@last_rule, some(used)) and identical(@edge_twin, old @edge_twin)
-  claim identical(@rule_twin.latest, if was_same_rule { some(:plain(old rule)) } else { none })
+  claim identical(@last_rule, some(:plain(used))) and identical(@edge_twin, old @edge_twin)
+  claim identical(@rule_twin.latest, if was_same_rule { some(:plain(stored)) } else { none })
 
   // Nothing is written until the rule has been run for the last time, so a panic leaves no trace.
   claim before Automaton<Cell>.finish_step(so_far, _, _, _, _) { identical(so_far, old self) }
@@ -290,9 +291,10 @@ pub fn Automaton.step(edit self, take rule: Rule<Cell>) -> ignorable Report<Cell
   spec earlier = if was_same_rule { old @repeats.history } else { [Grid { cells: old @cells }] }
   claim identical(@repeats.history, earlier + [Grid { cells: @cells }])
 
-  given: AnyRule<Cell> = :plain(rule)
+  given: AnyRule<Cell> = :plain(Stored { rule })
   (is_same_rule, due) = @plan_step(given)
-  changes = updates.changes_among(due, @wiring, @cells, @rule_to_run(given, is_same_rule))
+  :plain(in_force) = @rule_to_run(given, is_same_rule) else panic("equal rules are of one kind")
+  changes = updates.changes_among(due, @wiring, @cells, in_force)
   @finish_step(given, is_same_rule, Update { changes, uncertain: [] }, visited: due.size)
 }
 
@@ -304,8 +306,9 @@ pub fn Automaton.step_by_chance(
   seed: i128,
 ) -> ignorable Report<Cell> fails BadWeights {
   spec was_valid = (old self).is_valid()
-  spec was_same_rule = (old self).is_last_rule(:chance(old rule))
-  spec used = (old self).rule_used_for(:chance(old rule))
+  spec stored = Stored { rule: old rule }
+  spec was_same_rule = (old self).is_last_rule(:chance(stored))
+  spec used = if was_same_rule and old @last_rule is some(:chance(last)) { last } else { stored }
 
   // It fails exactly when some cell's list is bad, skipped or not, and then leaves no trace.
   claim if fails { identical(self, old self) }
@@ -340,8 +343,8 @@ pub fn Automaton.step_by_chance(
   claim identical(@layout(), (old self).layout()) and identical(@edge_twin, old @edge_twin)
   claim if succeeds {
     @generation == old @generation + 1
-      and identical(@last_rule, some(used))
-      and identical(@rule_twin.latest, if was_same_rule { some(:chance(old rule)) } else { none })
+      and identical(@last_rule, some(:chance(used)))
+      and identical(@rule_twin.latest, if was_same_rule { some(:chance(stored)) } else { none })
   }
 
   // Under the last step's rule, whatever the seed, only the cells that are awake are visited. And
@@ -380,10 +383,10 @@ pub fn Automaton.step_by_chance(
 
   claim if succeeds and result.status is :repeating(_) { result.uncertain == 0 }
 
-  given: AnyRule<Cell> = :chance(rule)
+  given: AnyRule<Cell> = :chance(Stored { rule })
   (is_same_rule, due) = @plan_step(given)
-  luck = Luck(seed, @generation)
-  update = updates.draw_among(due, @wiring, @cells, @rule_to_run(given, is_same_rule), luck)
+  :chance(in_force) = @rule_to_run(given, is_same_rule) else panic("equal rules are of one kind")
+  update = updates.draw_among(due, @wiring, @cells, in_force, Luck(seed, @generation))
   @finish_step(given, is_same_rule, update, visited: due.size)
 }
 
@@ -434,15 +437,9 @@ fn Automaton.finish_step(
   Report { changes, visited, status, uncertain: uncertain.size }
 }
 
-// The next two are inline for the same reason as `Twin.counts_as_same`.
-
+// It's inline for the same reason as `Twin.counts_as_same`.
 inline spec fn Automaton.is_last_rule(self, rule: AnyRule<Cell>) -> Bool {
   @last_rule is some(last) and @rule_twin.counts_as_same(rule, last)
-}
-
-// The rule that a step runs if it's given this one.
-inline spec fn Automaton.rule_used_for(self, rule: AnyRule<Cell>) -> AnyRule<Cell> {
-  if @last_rule is some(last) and @is_last_rule(rule) { last } else { rule }
 }
 
 fn status_of(is_frozen: Bool, period: Int?) -> Status {

@@ -4,40 +4,34 @@ import ./cell_sets { is_ascending }
 import ./chances { BadWeights, Chance, Luck, has_problem, has_rivals, is_sound, picked_at }
 import ./layouts { Layout }
 
-pub type AnyRule<Cell> =
-  | plain(fn(Cell, [Cell]) -> Cell)
-  | chance(fn(Cell, [Cell]) -> List<Chance<Cell>>)
+// A user's rule. It's kept in a record, since a proof would take a bare function that's passed to
+// `answer` for a closure, and look inside the call.
+pub data Stored<Cell, Answer> { rule: fn(Cell, [Cell]) -> Answer }
 
-// Code and definitions alike run a rule only through these two, which return none for a rule of the
-// other kind. To a proof, an optional result is also none if the call panics. So the definitions
-// hold up in a user's release, where nothing shows that the rule returns.
+pub type StoredPlain<Cell> = Stored<Cell, Cell>
+pub type StoredChance<Cell> = Stored<Cell, List<Chance<Cell>>>
+pub type AnyRule<Cell> = plain(StoredPlain<Cell>) | chance(StoredChance<Cell>)
 
-pub fn AnyRule.state_for<Cell: Owned>(self, cell: Cell, neighbors: [Cell]) -> Cell? {
-  claim if self is :plain(rule) { identical(result, some(rule(cell, neighbors))) }
+// Code and definitions alike run a rule only through this. It never returns none, but to a proof,
+// an optional result is none if the call panics. So the definitions hold up in a user's release,
+// where nothing shows that the rule returns.
+pub fn Stored.answer<Cell: Owned, Answer: Owned>(self, cell: Cell, neighbors: [Cell]) -> Answer? {
+  claim identical(result, some(@rule(cell, neighbors)))
 
-  if self is :plain(rule) { some(rule(cell, neighbors)) } else { none }
+  some(@rule(cell, neighbors))
 }
 
-pub fn AnyRule.chances_for<Cell: Owned>(
-  self,
-  cell: Cell,
-  neighbors: [Cell],
-) -> List<Chance<Cell>>? {
-  claim if self is :chance(rule) { identical(result, some(rule(cell, neighbors))) }
-
-  if self is :chance(rule) { some(rule(cell, neighbors)) } else { none }
-}
-
-// What the rule makes of one cell of a grid.
+// What a plain rule makes of one cell of a grid.
 pub spec fn outcome<Cell: Owned + Copy + Equal>(
   layout: Layout<Cell>,
   cells: [Cell],
   index: Int,
-  rule: AnyRule<Cell>,
+  rule: StoredPlain<Cell>,
 ) -> Cell {
   require 0 <= index < cells.size == layout.width * layout.height
 
-  rule.state_for(cells[index], layout.neighbors(cells, index)) else cells[index]
+  // The fallback is for a rule that panics, since a definition has to cover that too.
+  rule.answer(cells[index], layout.neighbors(cells, index)) else cells[index]
 }
 
 // The list that a rule of chance gives one cell of a grid.
@@ -45,11 +39,12 @@ pub spec fn chances_at<Cell: Owned + Copy + Equal>(
   layout: Layout<Cell>,
   cells: [Cell],
   index: Int,
-  rule: AnyRule<Cell>,
+  rule: StoredChance<Cell>,
 ) -> List<Chance<Cell>> {
   require 0 <= index < cells.size == layout.width * layout.height
 
-  rule.chances_for(cells[index], layout.neighbors(cells, index)) else []
+  // The fallback is for a rule that panics, as in `outcome`.
+  rule.answer(cells[index], layout.neighbors(cells, index)) else []
 }
 
 // What luck makes of one cell of a grid.
@@ -57,7 +52,7 @@ pub spec fn chance_outcome<Cell: Owned + Copy + Equal>(
   layout: Layout<Cell>,
   cells: [Cell],
   index: Int,
-  rule: AnyRule<Cell>,
+  rule: StoredChance<Cell>,
   luck: Luck,
 ) -> Cell {
   require 0 <= index < cells.size == layout.width * layout.height
@@ -74,7 +69,7 @@ pub spec fn lists_uncertain<Cell: Owned + Copy + Equal>(
   indexes: [Size],
   layout: Layout<Cell>,
   cells: [Cell],
-  rule: AnyRule<Cell>,
+  rule: StoredChance<Cell>,
 ) -> Bool {
   require cells.size == layout.width * layout.height, cells.size <= Size.max_items()
 
@@ -90,7 +85,7 @@ pub spec fn is_first_failure<Cell: Owned + Copy + Equal>(
   failure: BadWeights,
   layout: Layout<Cell>,
   cells: [Cell],
-  rule: AnyRule<Cell>,
+  rule: StoredChance<Cell>,
 ) -> Bool {
   require cells.size == layout.width * layout.height
 

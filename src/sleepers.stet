@@ -4,13 +4,13 @@
 import ./cell_sets { CellSet }
 import ./chances { only_gives }
 import ./layouts { Layout }
-import ./rules { AnyRule, chances_at, outcome }
+import ./rules { AnyRule, StoredChance, StoredPlain, chances_at, outcome }
 
 pub spec fn is_quiet<Cell: Owned + Copy + Equal>(
   layout: Layout<Cell>,
   cells: [Cell],
   index: Int,
-  rule: AnyRule<Cell>,
+  rule: StoredPlain<Cell>,
 ) -> Bool {
   require 0 <= index < cells.size == layout.width * layout.height
 
@@ -22,7 +22,7 @@ pub spec fn is_settled<Cell: Owned + Copy + Equal>(
   layout: Layout<Cell>,
   cells: [Cell],
   index: Int,
-  rule: AnyRule<Cell>,
+  rule: StoredChance<Cell>,
 ) -> Bool {
   require 0 <= index < cells.size == layout.width * layout.height
 
@@ -52,8 +52,8 @@ spec fn leaves_alone<Cell: Owned + Copy + Equal>(
   require neighbors.size <= Size.max_items()
 
   match rule {
-    :plain(_) => (rule.state_for(cell, neighbors) else cell) == cell
-    :chance(_) => only_gives(rule.chances_for(cell, neighbors) else [], cell)
+    :plain(plain) => (plain.answer(cell, neighbors) else cell) == cell
+    :chance(chance) => only_gives(chance.answer(cell, neighbors) else [], cell)
   }
 }
 

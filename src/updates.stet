@@ -6,7 +6,7 @@ import ./change_lists {
   Change, in_reading_order, is_near_a_change, is_true_change, lists_changes, mentions,
 }
 import ./repeats { RepeatFinder }
-import ./rules { AnyRule, chance_outcome, chances_at, is_first_failure, outcome }
+import ./rules { StoredChance, StoredPlain, chance_outcome, chances_at, is_first_failure, outcome }
 import ./sleepers { is_quiet, is_settled, is_woken }
 import ./wirings { Wiring }
 
@@ -15,7 +15,7 @@ pub fn changes_among<Cell: Owned + Copy + Equal>(
   due: [Size],
   wiring: Wiring<Cell>,
   cells: [Cell],
-  rule: AnyRule<Cell>,
+  rule: StoredPlain<Cell>,
 ) -> List<Change<Cell>> {
   spec layout = wiring.layout
   require cells.size == wiring.layout.cell_count()
@@ -47,7 +47,7 @@ pub fn changes_among<Cell: Owned + Copy + Equal>(
 
     wiring.gather(cells, index, edit neighbors)
     before = cells[index]
-    after = rule.state_for(before, neighbors) else panic("the rule is a plain one")
+    after = rule.answer(before, neighbors) else panic("the rule has returned")
     if after != before {
       (x, y) = wiring.layout.position_of(index)
       changes.push(Change { x, y, before, after })
@@ -65,7 +65,7 @@ pub fn draw_among<Cell: Owned + Copy + Equal>(
   due: [Size],
   wiring: Wiring<Cell>,
   cells: [Cell],
-  rule: AnyRule<Cell>,
+  rule: StoredChance<Cell>,
   luck: Luck,
 ) -> Update<Cell> fails BadWeights {
   spec layout = wiring.layout
@@ -143,7 +143,7 @@ pub fn draw_among<Cell: Owned + Copy + Equal>(
 
     wiring.gather(cells, index, edit neighbors)
     before = cells[index]
-    possible = rule.chances_for(before, neighbors) else panic("the rule is one of chance")
+    possible = rule.answer(before, neighbors) else panic("the rule has returned")
     (x, y) = wiring.layout.position_of(index)
     picked = pick(possible, luck, x, y)
     if picked.is_uncertain { uncertain.push(index) }
