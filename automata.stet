@@ -16,7 +16,7 @@ import ./src/rules {
   AnyRule, Stored, chance_outcome, chances_at, is_first_failure, lists_uncertain, outcome,
 }
 import ./src/sleepers {
-  is_settled, sleepers_are_quiet, sleepers_ignore_the_edge, sleepers_stay_quiet,
+  is_quiet, sleepers_are_quiet, sleepers_ignore_the_edge, sleepers_stay_quiet,
 }
 import ./src/twins { Twin }
 import ./src/updates { Update }
@@ -378,7 +378,7 @@ pub fn Automaton.step_by_chance(
 
   // No luck could move a grid that's called frozen, and none had a say in one that's repeating.
   claim if was_valid and succeeds and result.status is :frozen {
-    every index in 0..@cells.size { is_settled(@layout(), @cells, index, used) }
+    every index in 0..@cells.size { is_quiet(@layout(), @cells, index, :chance(used)) }
   }
 
   claim if succeeds and result.status is :repeating(_) { result.uncertain == 0 }

@@ -4,48 +4,27 @@
 import ./cell_sets { CellSet }
 import ./chances { only_gives }
 import ./layouts { Layout }
-import ./rules { AnyRule, StoredChance, StoredPlain, chances_at, outcome }
+import ./rules { AnyRule }
 
+// The rule would leave this cell of the grid as it is. Under a rule of chance, no luck could change
+// it, or make a step fail there.
 pub spec fn is_quiet<Cell: Owned + Copy + Equal>(
   layout: Layout<Cell>,
   cells: [Cell],
   index: Int,
-  rule: StoredPlain<Cell>,
+  rule: AnyRule<Cell>,
 ) -> Bool {
   require 0 <= index < cells.size == layout.width * layout.height
 
-  outcome(layout, cells, index, rule) == cells[index]
+  is_quiet_among(layout.neighbors(cells, index), cells[index], rule)
 }
 
-// No luck could change the cell, or make a step fail there.
-pub spec fn is_settled<Cell: Owned + Copy + Equal>(
-  layout: Layout<Cell>,
-  cells: [Cell],
-  index: Int,
-  rule: StoredChance<Cell>,
-) -> Bool {
-  require 0 <= index < cells.size == layout.width * layout.height
-
-  only_gives(chances_at(layout, cells, index, rule), cells[index])
-}
-
-pub spec fn sleepers_are_quiet<Cell: Owned + Copy + Equal>(
-  layout: Layout<Cell>,
-  cells: [Cell],
-  awake: CellSet,
-  rule: AnyRule<Cell>,
-) -> Bool {
-  require cells.size == layout.width * layout.height
-
-  every index in 0..cells.size {
-    awake.has(index) or leaves_alone(rule, cells[index], layout.neighbors(cells, index))
-  }
-}
-
-spec fn leaves_alone<Cell: Owned + Copy + Equal>(
-  rule: AnyRule<Cell>,
-  cell: Cell,
+// This is `is_quiet` without the grid, which shows that only the cell and its neighbors matter. The
+// fallbacks are for a rule that panics, as in `outcome`.
+spec fn is_quiet_among<Cell: Owned + Copy + Equal>(
   neighbors: [Cell],
+  cell: Cell,
+  rule: AnyRule<Cell>,
 ) -> Bool {
   opaque
 
@@ -57,6 +36,18 @@ spec fn leaves_alone<Cell: Owned + Copy + Equal>(
   }
 }
 
+pub spec fn sleepers_are_quiet<Cell: Owned + Copy + Equal>(
+  layout: Layout<Cell>,
+  cells: [Cell],
+  awake: CellSet,
+  rule: AnyRule<Cell>,
+) -> Bool {
+  require cells.size == layout.width * layout.height
+
+  every index in 0..cells.size { awake.has(index) or is_quiet(layout, cells, index, rule) }
+}
+
+// The cell is awake, and so is every cell that reads it.
 pub spec fn is_woken<Cell: Owned + Copy>(layout: Layout<Cell>, index: Int, awake: CellSet) -> Bool {
   awake.has(index) and every reader in 0..layout.width * layout.height {
     if layout.reads(reader, index) { awake.has(reader) }

@@ -7,7 +7,7 @@ import ./change_lists {
 }
 import ./repeats { RepeatFinder }
 import ./rules { StoredChance, StoredPlain, chance_outcome, chances_at, is_first_failure, outcome }
-import ./sleepers { is_quiet, is_settled, is_woken }
+import ./sleepers { is_quiet, is_woken }
 import ./wirings { Wiring }
 
 // Runs a plain rule on each cell that's due, and returns what it would change.
@@ -19,9 +19,9 @@ pub fn changes_among<Cell: Owned + Copy + Equal>(
 ) -> List<Change<Cell>> {
   spec layout = wiring.layout
   require cells.size == wiring.layout.cell_count()
-  claim if wiring.is_valid()
-      and is_ascending(due)
-      and every index in 0..cells.size { due.has(index) or is_quiet(layout, cells, index, rule) } {
+  claim if wiring.is_valid() and is_ascending(due) and every index in 0..cells.size {
+    due.has(index) or is_quiet(layout, cells, index, :plain(rule))
+  } {
     lists_changes(result, layout, cells, at => outcome(layout, cells, at, rule))
   }
 
@@ -41,7 +41,7 @@ pub fn changes_among<Cell: Owned + Copy + Equal>(
     invariant if wiring.is_valid() {
       every seen in due[..done] {
         seen < cells.size
-          and (is_quiet(layout, cells, seen, rule) or mentions(changes, layout, seen))
+          and (is_quiet(layout, cells, seen, :plain(rule)) or mentions(changes, layout, seen))
       }
     }
 
@@ -70,9 +70,9 @@ pub fn draw_among<Cell: Owned + Copy + Equal>(
 ) -> Update<Cell> fails BadWeights {
   spec layout = wiring.layout
   require cells.size == wiring.layout.cell_count()
-  spec skips_safely = wiring.is_valid()
-    and is_ascending(due)
-    and every index in 0..cells.size { due.has(index) or is_settled(layout, cells, index, rule) }
+  spec skips_safely = wiring.is_valid() and is_ascending(due) and every index in 0..cells.size {
+    due.has(index) or is_quiet(layout, cells, index, :chance(rule))
+  }
 
   claim if skips_safely and fails BadWeights(failure) {
     is_first_failure(failure, layout, cells, rule)
@@ -98,7 +98,7 @@ pub fn draw_among<Cell: Owned + Copy + Equal>(
     every index in 0..cells.size {
       result.uncertain.has(index)
         or mentions(result.changes, layout, index)
-        or is_settled(layout, cells, index, rule)
+        or is_quiet(layout, cells, index, :chance(rule))
     }
   }
 
@@ -137,7 +137,7 @@ pub fn draw_among<Cell: Owned + Copy + Equal>(
             or mentions(changes, layout, seen))
           and (uncertain.has(seen)
             or mentions(changes, layout, seen)
-            or is_settled(layout, cells, seen, rule))
+            or is_quiet(layout, cells, seen, :chance(rule)))
       }
     }
 
