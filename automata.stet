@@ -6,9 +6,9 @@ pub module
 // types. A user's release would have to prove those again for their own cell and rule, and that
 // often fails. Use a claim with a condition, such as `is_valid`. The scripts in test/ check this.
 
-import ./src/cell_sets { CellSet }
+import ./src/cell_sets { CellSet, is_ascending }
 import ./src/chances { Luck, has_rivals, is_sound, pick, picked_at }
-import ./src/change_lists { is_near_a_change, lists_changes }
+import ./src/change_lists { are_made, in_reading_order, is_near_a_change, lists_changes, mentions }
 import ./src/layouts
 import ./src/neighborhoods
 import ./src/repeats { Grid, RepeatFinder, has_no_overdue_cycle, has_repeat }
@@ -97,7 +97,8 @@ pub spec fn Automaton.is_valid(self) -> Bool {
     and @repeats.follows(@cells)
     and identical(@repeats.history.last(), some(Grid { cells: @cells }))
     and if @last_rule is some(rule) {
-      // A rule that equals the twin has the last rule run in its place, so they're of one kind.
+      // A step whose rule equals the twin runs the last rule instead, and can only run its own
+      // kind.
       sleepers_are_quiet(@wiring.layout, @cells, @awake, rule)
         and (@rule_twin.latest is none or (@rule_twin.latest is :plain(_)) == (rule is :plain(_)))
     } else {
@@ -108,11 +109,11 @@ pub spec fn Automaton.is_valid(self) -> Bool {
 // Returns a grid whose cells are all the same.
 pub fn Automaton.new(take layout: Layout<Cell>, cell: Cell) -> Automaton<Cell> fails LayoutError {
   claim if succeeds {
-    result.is_valid() and every filled in result.cells { identical(filled, cell) }
+    every filled in result.cells { identical(filled, cell) }
   }
 
   claim if succeeds {
-    identical(result.layout(), old layout) and result.generation == 0
+    result.is_valid() and identical(result.layout(), old layout) and result.generation == 0
   }
 
   claim fails == not (old layout).is_valid()
@@ -269,10 +270,10 @@ pub fn Automaton.step(edit self, take rule: Rule<Cell>) -> ignorable Report<Cell
   claim (result.status is :frozen) == result.changes.is_empty()
   claim result.uncertain == 0
   claim identical(@layout(), (old self).layout()) and @generation == old @generation + 1
-  claim identical(@last_rule, some(:plain(used))) and identical(@edge_twin, old @edge_twin)
-  claim identical(@rule_twin.latest, if was_same_rule { some(:plain(stored)) } else { none })
+  claim @has_recorded_step(old self, :plain(stored), was_same_rule, result)
+  claim if was_valid { @history_supports(result.status) }
 
-  // Nothing is written until the rule has been run for the last time, so a panic leaves no trace.
+  // The rule is only run before the finish, and until then the automaton is as it was.
   claim before Automaton<Cell>.finish_step(so_far, _, _, _, _) { identical(so_far, old self) }
   claim before Wiring.gather(_, _, _, _) { Automaton.finish_step never called }
 
@@ -283,13 +284,6 @@ pub fn Automaton.step(edit self, take rule: Rule<Cell>) -> ignorable Report<Cell
   claim every index: Int {
     if was_valid and @awake.has(index) { is_near_a_change(result.changes, @layout(), index) }
   }
-
-  // A repeat is between two grids that this rule made one from the other, with no edits, and
-  // it's reported in time.
-  claim if was_valid and result.status is :repeating(steps) { has_repeat(@repeats.history, steps) }
-  claim if was_valid and result.status is :changing { has_no_overdue_cycle(@repeats.history) }
-  spec earlier = if was_same_rule { old @repeats.history } else { [Grid { cells: old @cells }] }
-  claim identical(@repeats.history, earlier + [Grid { cells: @cells }])
 
   given: AnyRule<Cell> = :plain(Stored { rule })
   (is_same_rule, due) = @plan_step(given)
@@ -340,12 +334,17 @@ pub fn Automaton.step_by_chance(
     }
   }
 
-  claim identical(@layout(), (old self).layout()) and identical(@edge_twin, old @edge_twin)
   claim if succeeds {
-    @generation == old @generation + 1
-      and identical(@last_rule, some(:chance(used)))
-      and identical(@rule_twin.latest, if was_same_rule { some(:chance(stored)) } else { none })
+    (result.status is :frozen) == (result.changes.is_empty() and result.uncertain == 0)
   }
+
+  claim identical(@layout(), (old self).layout())
+  claim if succeeds { @generation == old @generation + 1 }
+  claim if succeeds {
+    @has_recorded_step(old self, :chance(stored), was_same_rule, result)
+  }
+
+  claim if was_valid and succeeds { @history_supports(result.status) }
 
   // Under the last step's rule, whatever the seed, only the cells that are awake are visited. And
   // only those that are uncertain, change or read a change are left awake.
@@ -355,25 +354,6 @@ pub fn Automaton.step_by_chance(
       is_near_a_change(result.changes, @layout(), index)
         or has_rivals(chances_at(@layout(), old @cells, index, used))
     }
-  }
-
-  // The status is as in `step`, but an uncertain cell starts the search for a repeat afresh.
-  claim if succeeds {
-    (result.status is :frozen) == (result.changes.is_empty() and result.uncertain == 0)
-  }
-
-  claim if was_valid and succeeds and result.status is :repeating(steps) {
-    has_repeat(@repeats.history, steps)
-  }
-
-  claim if was_valid and succeeds and result.status is :changing {
-    has_no_overdue_cycle(@repeats.history)
-  }
-
-  claim if succeeds {
-    earlier = if was_same_rule { old @repeats.history } else { [Grid { cells: old @cells }] }
-    latest = Grid { cells: @cells }
-    identical(@repeats.history, if result.uncertain == 0 { earlier + [latest] } else { [latest] })
   }
 
   // No luck could move a grid that's called frozen, and none had a say in one that's repeating.
@@ -390,9 +370,26 @@ pub fn Automaton.step_by_chance(
   @finish_step(given, is_same_rule, update, visited: due.size)
 }
 
+// Both steps plan, work out their changes and then finish. They differ only in the middle, where a
+// rule of chance needs luck, can leave cells uncertain, and can fail. Only the finish writes
+// anything, so a failure or a rule's panic leaves no trace. The plan and the finish are inline
+// because a step of a frozen grid is a fifth slower otherwise.
+
 // Returns whether the rule counts as the last step's, and the cells to run it on. An area that was
 // quiet under one rule needn't be under another, so for a new rule that's all of them.
-fn Automaton.plan_step(self, given: AnyRule<Cell>) -> (Bool, List<Size>) {
+inline fn Automaton.plan_step(self, given: AnyRule<Cell>) -> (Bool, List<Size>) {
+  claim result.0 == @is_last_rule(given) and is_ascending(result.1)
+  claim if @is_valid() {
+    (@rule_to_run(given, result.0) is :plain(_)) == (given is :plain(_))
+  }
+
+  claim every index in result.1 { not result.0 or @awake.has(index) }
+  claim if @is_valid() {
+    every index in 0..@cells.size {
+      result.1.has(index) or is_quiet(@layout(), @cells, index, @rule_to_run(given, result.0))
+    }
+  }
+
   if @last_rule is some(last) and @rule_twin.matches(given, in_force: last) {
     return (true, @awake.members())
   }
@@ -404,14 +401,42 @@ fn Automaton.rule_to_run(self, given: AnyRule<Cell>, is_same_rule: Bool) -> read
   if is_same_rule and @last_rule is some(last) { last } else { given }
 }
 
-// Does all of a step's writing.
-fn Automaton.finish_step(
+// Puts the rule in force, makes the changes and looks for a repeat.
+inline fn Automaton.finish_step(
   edit self,
   take given: AnyRule<Cell>,
   is_same_rule: Bool,
   take update: Update<Cell>,
   visited: Size,
 ) -> Report<Cell> {
+  spec layout = old @wiring.layout
+  spec used = (old self).rule_to_run(old given, is_same_rule)
+
+  // The update has every cell that the rule wouldn't leave alone.
+  spec is_complete = (old self).is_valid()
+    and is_same_rule == (old self).is_last_rule(old given)
+    and in_reading_order(old update.changes, layout)
+    and every index in 0..old @cells.size {
+      (old update.uncertain).has(index)
+        or mentions(old update.changes, layout, index)
+        or is_quiet(layout, old @cells, index, used)
+    }
+
+  claim if is_complete { @is_valid() and @history_supports(result.status) }
+  claim @has_recorded_step(old self, old given, is_same_rule, result)
+  claim identical(@wiring, old @wiring) and @generation == old @generation + 1
+  claim identical(result.changes, old update.changes)
+    and result.uncertain == old update.uncertain.size
+  claim (result.status is :frozen) == (result.changes.is_empty() and result.uncertain == 0)
+  claim if result.status is :repeating(_) { result.uncertain == 0 }
+  claim are_made(result.changes, @layout(), old @cells, @cells)
+  claim every index: Int {
+    if is_complete and @awake.has(index) {
+      is_near_a_change(result.changes, @layout(), index)
+        or any left in old update.uncertain { left == index }
+    }
+  }
+
   Update { changes, uncertain } = take update
   if is_same_rule {
     @rule_twin.remember(given)
@@ -423,18 +448,59 @@ fn Automaton.finish_step(
 
   @awake.reset_to(uncertain)
   updates.apply(changes, @wiring, edit @cells, edit @awake, edit @repeats)
+
+  // A cell that's still asleep was quiet, and nothing that it reads has changed.
+  proof if is_complete {
+    prove sleepers_are_quiet(layout, old @cells, @awake, used)
+    sleepers_stay_quiet(layout, old @cells, @cells, @awake, used)
+  }
+
   @generation += 1
 
-  // The grids before a step that had any luck in it needn't lead the same way again.
   is_frozen = changes.is_empty() and uncertain.is_empty()
+
+  // A frozen grid isn't compared, so this shows that it equals the last one, as a NaN wouldn't.
+  prove if is_complete and is_frozen {
+    every index in 0..@cells.size { old @cells[index] == @cells[index] }
+  }
+
+  // The grids before a step that had any luck in it needn't lead the same way again.
   if uncertain.is_empty() {
     @repeats.note_step(@cells, is_frozen)
   } else {
     @repeats.restart(@cells)
   }
 
+  prove if is_complete { @repeats.follows(@cells) }
   status = status_of(is_frozen, @repeats.period)
   Report { changes, visited, status, uncertain: uncertain.size }
+}
+
+// After a step, the rule that it ran is in force, and the history has its grid. The search for a
+// repeat starts afresh before a step with a new rule, and after one with an uncertain cell.
+spec fn Automaton.has_recorded_step(
+  self,
+  before: Automaton<Cell>,
+  given: AnyRule<Cell>,
+  is_same_rule: Bool,
+  report: Report<Cell>,
+) -> Bool {
+  earlier = if is_same_rule { before.repeats.history } else { [Grid { cells: before.cells }] }
+  latest = Grid { cells: @cells }
+  identical(@repeats.history, if report.uncertain == 0 { earlier + [latest] } else { [latest] })
+    and identical(@last_rule, if is_same_rule { before.last_rule } else { some(given) })
+    and identical(@rule_twin.latest, if is_same_rule { some(given) } else { none })
+    and identical(@edge_twin, before.edge_twin)
+}
+
+// A repeat is between two grids that one rule made one from the other, with no edits, and it's
+// reported in time.
+spec fn Automaton.history_supports(self, status: Status) -> Bool {
+  match status {
+    :repeating(steps) => has_repeat(@repeats.history, steps)
+    :changing => has_no_overdue_cycle(@repeats.history)
+    :frozen => true
+  }
 }
 
 // It's inline for the same reason as `Twin.counts_as_same`.

@@ -49,9 +49,10 @@ pub fn CellSet.members(self) -> List<Size> {
 
   claim is_ascending(result)
 
+  if @used_words.is_empty() { return [] }
   var members = List<Size>(), in_order = copy @used_words
+  members.reserve(@size())
   in_order.sort_by_int(at => at)
-  members.reserve(in_order.sum(at => @words[at].count_ones()))
   for done, at in in_order {
     // The words are taken in order, so their members come in order too.
     invariant is_ascending(members)
@@ -66,15 +67,34 @@ pub fn CellSet.members(self) -> List<Size> {
   members
 }
 
+fn CellSet.size(self) -> Size { @used_words.sum(at => @words[at].count_ones()) }
+
 // Leaves the set with just these members.
 pub fn CellSet.reset_to(edit self, members: [Size]) {
   claim every index: Int {
     @has(index) == any member in members { member == index }
   }
 
-  for at in @used_words { @words[at] = 0 }
+  @clear()
+  for done, member in members {
+    invariant every index: Int {
+      @has(index) == any added in members[..done] { added == index }
+    }
+
+    @add(member)
+  }
+}
+
+fn CellSet.clear(edit self) {
+  claim every index: Int { not @has(index) }
+
+  for done, at in @used_words {
+    invariant every other in 0..@words.size { @words[other] == 0 or @used_words[done..].has(other) }
+
+    @words[at] = 0
+  }
+
   @used_words.clear()
-  for member in members { @add(member) }
 }
 
 fn push_members(word: u64, at: Size, edit members: List<Size>) {

@@ -193,7 +193,9 @@ pub spec fn picked_at<Cell: Equal>(chances: [Chance<Cell>], luck: Luck, x: Int, 
 pub spec fn only_gives<Cell: Equal>(chances: [Chance<Cell>], state: Cell) -> Bool {
   opaque
 
-  claim if result { is_sound(chances) and not has_rivals(chances) }
+  claim if result {
+    is_sound(chances) and not has_rivals(chances) and state == state
+  }
 
   is_sound(chances) and every chance in chances {
     if chance.1 > 0.0 { chance.0 == state }

@@ -32,6 +32,22 @@ pub spec fn is_true_change<Cell: Owned + Copy + Equal>(
     and change.after != change.before
 }
 
+// The second grid is the first with these changes made, and no others.
+pub spec fn are_made<Cell: Owned + Copy>(
+  changes: [Change<Cell>],
+  layout: Layout<Cell>,
+  before: [Cell],
+  after: [Cell],
+) -> Bool {
+  after.size == before.size
+    and (not in_reading_order(changes, layout) or every change in changes {
+      identical(after.get(change.index_in(layout)), some(change.after))
+    })
+    and every index in 0..after.size {
+      mentions(changes, layout, index) or identical(after[index], before[index])
+    }
+}
+
 pub spec fn in_reading_order<Cell: Owned + Copy>(
   changes: [Change<Cell>],
   layout: Layout<Cell>,

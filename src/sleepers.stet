@@ -4,7 +4,7 @@
 import ./cell_sets { CellSet }
 import ./chances { only_gives }
 import ./layouts { Layout }
-import ./rules { AnyRule }
+import ./rules { AnyRule, chances_at, outcome }
 
 // The rule would leave this cell of the grid as it is. Under a rule of chance, no luck could change
 // it, or make a step fail there.
@@ -16,23 +16,9 @@ pub spec fn is_quiet<Cell: Owned + Copy + Equal>(
 ) -> Bool {
   require 0 <= index < cells.size == layout.width * layout.height
 
-  is_quiet_among(layout.neighbors(cells, index), cells[index], rule)
-}
-
-// This is `is_quiet` without the grid, which shows that only the cell and its neighbors matter. The
-// fallbacks are for a rule that panics, as in `outcome`.
-spec fn is_quiet_among<Cell: Owned + Copy + Equal>(
-  neighbors: [Cell],
-  cell: Cell,
-  rule: AnyRule<Cell>,
-) -> Bool {
-  opaque
-
-  require neighbors.size <= Size.max_items()
-
   match rule {
-    :plain(plain) => (plain.answer(cell, neighbors) else cell) == cell
-    :chance(chance) => only_gives(chance.answer(cell, neighbors) else [], cell)
+    :plain(plain) => outcome(layout, cells, index, plain) == cells[index]
+    :chance(chance) => only_gives(chances_at(layout, cells, index, chance), cells[index])
   }
 }
 

@@ -3,7 +3,7 @@
 import ./cell_sets { CellSet, is_ascending }
 import ./chances { BadWeights, Luck, has_rivals, is_sound, pick }
 import ./change_lists {
-  Change, in_reading_order, is_near_a_change, is_true_change, lists_changes, mentions,
+  Change, are_made, in_reading_order, is_near_a_change, is_true_change, lists_changes, mentions,
 }
 import ./repeats { RepeatFinder }
 import ./rules { StoredChance, StoredPlain, chance_outcome, chances_at, is_first_failure, outcome }
@@ -41,7 +41,7 @@ pub fn changes_among<Cell: Owned + Copy + Equal>(
     invariant if wiring.is_valid() {
       every seen in due[..done] {
         seen < cells.size
-          and (is_quiet(layout, cells, seen, :plain(rule)) or mentions(changes, layout, seen))
+          and (outcome(layout, cells, seen, rule) == cells[seen] or mentions(changes, layout, seen))
       }
     }
 
@@ -166,7 +166,7 @@ pub fn apply<Cell: Owned + Copy + Equal>(
   require cells.size == wiring.layout.cell_count()
   claim if (old repeats).follows(old cells) { repeats.follows(cells) }
   claim identical(repeats.history, old repeats.history)
-  claim cells.size == old cells.size
+  claim are_made(changes, layout, old cells, cells)
   claim every index: Int {
     if (old awake).has(index) { awake.has(index) }
   }
@@ -179,16 +179,6 @@ pub fn apply<Cell: Owned + Copy + Equal>(
     if wiring.is_valid() and awake.has(index) {
       (old awake).has(index) or is_near_a_change(changes, layout, index)
     }
-  }
-
-  claim if in_reading_order(changes, layout) {
-    every change in changes {
-      identical(cells.get(change.index_in(layout)), some(change.after))
-    }
-  }
-
-  claim every index in 0..cells.size {
-    mentions(changes, layout, index) or identical(cells[index], old cells[index])
   }
 
   for done, change in changes {
