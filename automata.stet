@@ -273,9 +273,9 @@ pub fn Automaton.step(edit self, take rule: Rule<Cell>) -> ignorable Report<Cell
   claim @has_recorded_step(old self, :plain(stored), was_same_rule, result)
   claim if was_valid { @history_supports(result.status) }
 
-  // The rule is only run before the finish, and until then the automaton is as it was.
+  // The automaton is untouched both just before the rule is run and just after.
+  claim before Automaton<Cell>.rule_to_run(so_far, _, _) { identical(so_far, old self) }
   claim before Automaton<Cell>.finish_step(so_far, _, _, _, _) { identical(so_far, old self) }
-  claim before Wiring.gather(_, _, _, _) { Automaton.finish_step never called }
 
   // Under the last step's rule, only the cells that are awake are visited. And only those that
   // change or read a change are left awake.
@@ -471,7 +471,6 @@ inline fn Automaton.finish_step(
     @repeats.restart(@cells)
   }
 
-  prove if is_complete { @repeats.follows(@cells) }
   status = status_of(is_frozen, @repeats.period)
   Report { changes, visited, status, uncertain: uncertain.size }
 }

@@ -57,6 +57,8 @@ pub fn CellSet.members(self) -> List<Size> {
     // The words are taken in order, so their members come in order too.
     invariant is_ascending(members)
     invariant every index in members { is_set(@words, index) and in_order[..done].has(index / 64) }
+
+    // And none is left out.
     invariant every index: Size {
       if is_set(@words, index) and in_order[..done].has(index / 64) { members.has(index) }
     }
@@ -77,6 +79,7 @@ pub fn CellSet.reset_to(edit self, members: [Size]) {
 
   @clear()
   for done, member in members {
+    // Saying this spares a user's release a long search.
     invariant every index: Int {
       @has(index) == any added in members[..done] { added == index }
     }

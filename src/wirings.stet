@@ -130,13 +130,42 @@ pub fn Wiring.gather(self, cells: [Cell], index: Size, edit neighbors: List<Cell
   neighbors.clear()
   (x, y) = @layout.position_of(index)
   if @forward.covers(x, y) {
-    for stride in @forward.strides(y) { neighbors.push(cells[index + stride]) }
+    for at, stride in @forward.strides(y) {
+      // Without these steps, the proof adds seconds to a user's release.
+      invariant if @is_valid() { @has_gathered(neighbors, cells, index, at) }
+
+      // The stride leads where the offset does.
+      proof if @is_valid() {
+        @forward.stride_is_right(@layout, @layout.neighborhood.offsets, index, at)
+      }
+
+      neighbors.push(cells[index + stride])
+    }
+
     return
   }
 
-  for offset in @layout.neighborhood.offsets {
+  for at, offset in @layout.neighborhood.offsets {
+    // As above.
+    invariant if @is_valid() { @has_gathered(neighbors, cells, index, at) }
+
     (to_x, to_y) = @layout.neighborhood.tiling.follow(x, y, offset)
     neighbors.push(@layout.seen_at(cells, to_x, to_y))
+  }
+}
+
+// The list has what the cell sees by the first `count` offsets.
+spec fn Wiring.has_gathered(
+  self,
+  neighbors: [Cell],
+  cells: [Cell],
+  index: Int,
+  count: Int,
+) -> Bool {
+  require 0 <= index < cells.size == @layout.width * @layout.height
+
+  neighbors.size == count <= @layout.neighborhood.offsets.size and every at in 0..count {
+    identical(neighbors[at], @layout.neighbor(cells, index, @layout.neighborhood.offsets[at]))
   }
 }
 
