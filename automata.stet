@@ -97,8 +97,7 @@ pub spec fn Automaton.is_valid(self) -> Bool {
     and @repeats.follows(@cells)
     and identical(@repeats.history.last(), some(Grid { cells: @cells }))
     and if @last_rule is some(rule) {
-      // A step whose rule equals the twin runs the last rule instead, and can only run its own
-      // kind.
+      // A step that's given the twin runs the last rule instead, so the two are of one kind.
       sleepers_are_quiet(@wiring.layout, @cells, @awake, rule)
         and (@rule_twin.latest is none or (@rule_twin.latest is :plain(_)) == (rule is :plain(_)))
     } else {
@@ -242,6 +241,10 @@ pub fn Automaton.set_edge(edit self, take edge: Edge<Cell>) fails LayoutError {
   }
 }
 
+// Both steps begin with `plan_step`, work out their changes, and end with `finish_step`. They
+// differ only in the middle, where a rule of chance needs luck, can leave cells uncertain, and can
+// fail. Only the finish writes anything, so a failure or a rule's panic leaves no trace.
+
 // Advances every cell by one generation, all at once. A cell whose next state is equal to its
 // current one keeps the current one, and likewise a rule that's equal to the last one.
 pub fn Automaton.step(edit self, take rule: Rule<Cell>) -> ignorable Report<Cell> {
@@ -370,10 +373,7 @@ pub fn Automaton.step_by_chance(
   @finish_step(given, is_same_rule, update, visited: due.size)
 }
 
-// Both steps plan, work out their changes and then finish. They differ only in the middle, where a
-// rule of chance needs luck, can leave cells uncertain, and can fail. Only the finish writes
-// anything, so a failure or a rule's panic leaves no trace. The plan and the finish are inline
-// because a step of a frozen grid is a fifth slower otherwise.
+// The plan and the finish are inline, since a step of a frozen grid is a fifth slower otherwise.
 
 // Returns whether the rule counts as the last step's, and the cells to run it on. An area that was
 // quiet under one rule needn't be under another, so for a new rule that's all of them.
@@ -456,7 +456,6 @@ inline fn Automaton.finish_step(
   }
 
   @generation += 1
-
   is_frozen = changes.is_empty() and uncertain.is_empty()
 
   // A frozen grid isn't compared, so this shows that it equals the last one, as a NaN wouldn't.

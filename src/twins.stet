@@ -7,7 +7,7 @@ pub type Twin<Value: Owned + Copy + Equal> { pub readonly latest: Value? }
 
 pub fn Twin.new() -> Twin<Value> { Twin { latest: none } }
 
-// Returns whether a value counts as the one in force.
+// Returns whether a value counts as the one in force. It's inline, as `plan_step` is.
 pub inline fn Twin.matches(self, given: Value, in_force: Value) -> Bool {
   (@latest is some(twin) and twin == given) or in_force == given
 }
